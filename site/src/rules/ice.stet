@@ -1,0 +1,51 @@
+// The block of ice, and the salt that lies on it.
+import ./grid { Cell, cell_count }
+
+pub const max_thickness = 250
+
+pub type Thickness = Int where 0 <= it <= max_thickness
+pub type Grains = Int where it >= 0
+
+pub type Ice { thickness: List<Thickness>, salt: List<Grains> }
+  claim @thickness.size == cell_count and @salt.size == cell_count
+  // Salt never hangs in the air.
+  claim every cell in 0..cell_count { @thickness[cell] > 0 or @salt[cell] == 0 }
+
+pub fn Ice.new(thickness_at: fn(Cell) -> Thickness) -> Ice {
+  var thickness = List<Thickness>()
+  for cell in 0..cell_count { thickness.push(thickness_at(cell)) }
+  Ice { thickness, salt: List.filled(cell_count, 0) }
+}
+
+pub fn Ice.thickness_at(self, cell: Cell) -> Thickness { @thickness[cell] }
+
+pub fn Ice.covers(self, cell: Cell) -> Bool { @thickness[cell] > 0 }
+
+pub fn Ice.salt_at(self, cell: Cell) -> Grains {
+  claim result == 0 or @covers(cell)
+
+  @salt[cell]
+}
+
+// Salt that misses the ice is lost.
+pub fn Ice.add_salt(edit self, cell: Cell, grains: Grains) {
+  claim @thickness == old @thickness
+
+  if @covers(cell) { @salt[cell] += grains }
+}
+
+// Returns how many grains there were to take.
+pub fn Ice.take_salt(edit self, cell: Cell, at_most: Grains) -> Grains {
+  claim @thickness == old @thickness
+
+  taken = min(@salt[cell], at_most)
+  @salt[cell] -= taken
+  taken
+}
+
+pub fn Ice.wear(edit self, cell: Cell, depth: Int) {
+  require depth >= 0
+
+  if depth >= @thickness[cell] { @salt[cell] = 0 }
+  @thickness[cell] = max(@thickness[cell] - depth, 0)
+}
