@@ -42,6 +42,8 @@ pub fn cells_where(is_wanted: pure fn(Cell) -> Bool) -> List<Cell> {
 
   var found = List<Cell>()
   for cell in 0..cell_count {
+    invariant every other: Cell { found.has(other) == (other < cell and is_wanted(other)) }
+
     if is_wanted(cell) { found.push(cell) }
   }
 

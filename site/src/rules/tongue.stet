@@ -1,0 +1,96 @@
+// Where the cow licks, and what a lick does to the ice.
+import ./glacier { drop_loose_ice }
+import ./grid { Cell, cell_at, cells_where, column_of, distance_squared, row_of }
+import ./ice { Grains, Ice }
+
+// How many cells her tongue can swing from where it last was.
+pub const reach = 7
+pub const grains_in_a_pinch = 6
+
+// A lick also mops up this much from each cell that's next to its middle.
+const grains_mopped = 2
+const hollow_radius_squared = 12
+const trickle_length = 5
+const trickle_depth = 9
+
+pub fn is_in_reach(from: Cell, cell: Cell) -> Bool { distance_squared(from, cell) <= reach * reach }
+
+pub spec fn is_saltiest_in_reach(ice: Ice, from: Cell, cell: Cell) -> Bool {
+  is_in_reach(from, cell) and every other: Cell {
+    if is_in_reach(from, other) { ice.salt_at(other) <= ice.salt_at(cell) }
+  }
+}
+
+// Where the tongue goes next. Of equally salty places it takes the nearest, and with no salt in
+// reach it heads for the nearest that there is.
+pub fn aim(ice: Ice, from: Cell) -> Cell? {
+  claim if result is some(cell) { is_saltiest_in_reach(ice, from, cell) }
+
+  // She never gives up while there's salt left anywhere.
+  claim (result is none) == every cell: Cell { ice.salt_at(cell) == 0 }
+
+  salted = cells_where(cell => ice.salt_at(cell) > 0)
+  nearest = try salted.min_by(cell => distance_squared(from, cell))
+  lure = if is_in_reach(from, nearest) { from } else { nearest }
+  cells_where(cell => is_in_reach(from, cell))
+    .max_by(cell => (ice.salt_at(cell), -distance_squared(lure, cell)))
+}
+
+// One swing of the tongue, with the ice as she found it and as she left it. A swing that ends in
+// the air, on her way to salt that's far off, licks nothing.
+pub type Lick {
+  pub readonly from: Cell,
+  pub readonly to: Cell,
+  pub readonly before: Ice,
+  pub readonly after: Ice,
+  pub readonly grains: Grains,
+  pub readonly trickle: List<Cell>,
+  pub readonly fallen: List<Cell>,
+}
+  claim is_saltiest_in_reach(@before, @from, @to)
+
+pub fn next_lick(before: Ice, from: Cell) -> Lick? {
+  claim if result is some(lick) { lick.before == before and lick.from == from }
+  claim (result is none) == every cell: Cell { before.salt_at(cell) == 0 }
+
+  to = try aim(before, from)
+  var after = before
+  grains = if before.covers(to) { wear_hollow(edit after, to) } else { 0 }
+  trickle = run_brine(edit after, to, grains / 4)
+  fallen = drop_loose_ice(edit after)
+  Lick { from, to, before, after, grains, trickle, fallen }
+}
+
+// Laps up the salt at `middle`, and returns how much that was. The more she tastes, the harder she
+// licks.
+fn wear_hollow(edit ice: Ice, middle: Cell) -> Grains {
+  var grains = ice.take_salt(middle, grains_in_a_pinch)
+  for cell in cells_where(cell => 0 < distance_squared(middle, cell) <= 2) {
+    grains += ice.take_salt(cell, grains_mopped)
+  }
+
+  depth = 8 + 7 * min(grains, 8)
+  for cell in cells_where(cell => distance_squared(middle, cell) < hollow_radius_squared) {
+    nearness = hollow_radius_squared - distance_squared(middle, cell)
+    ice.wear(cell, depth * nearness / hollow_radius_squared)
+  }
+
+  grains
+}
+
+// Brine runs down by the thinnest ice, and cuts a groove. It leaves its salt where it stops, unless
+// it drips off an edge first. Returns the cells that it ran over.
+fn run_brine(edit ice: Ice, source: Cell, grains: Grains) -> List<Cell> {
+  if grains == 0 { return [] }
+  var trickle = List<Cell>(), at = source
+  while trickle.size < trickle_length {
+    below = [0, -1, 1].filter_map(side => cell_at(column_of(at) + side, row_of(at) + 1))
+    at = below.filter(cell => ice.covers(cell)).min_by(cell => ice.thickness_at(cell))
+      else return trickle
+    trickle.push(at)
+    ice.wear(at, trickle_depth)
+  }
+
+  ice.add_salt(at, grains)
+  trickle
+}

@@ -1,0 +1,63 @@
+import ./grid { cell_count }
+import ./helpers { at }
+
+fn salted_slab(heaps: [(Cell, Grains)]) -> Ice {
+  var ice = Ice(_ => 100)
+  for (cell, grains) in heaps { ice.add_salt(cell, grains) }
+  ice
+}
+
+fn lick_from(ice: Ice, from: Cell) -> Lick { next_lick(ice, from) else panic("she didn't lick") }
+
+test "she prefers a saltier place to a nearer one, as far as her reach goes" {
+  ice = salted_slab([(at(11, 10), 6), (at(17, 10), 12), (at(18, 10), 60)])
+  expect aim(ice, at(10, 10)) == at(17, 10)
+}
+
+test "of two equal tastes she takes the nearer" {
+  expect aim(salted_slab([(at(6, 10), 6), (at(12, 10), 6)]), at(10, 10)) == at(12, 10)
+}
+
+test "she licks lightly toward salt that's out of reach" {
+  lick = lick_from(salted_slab([(at(40, 10), 6)]), at(10, 10))
+  expect lick.to == at(17, 10)
+  expect lick.after.thickness_at(at(17, 10)) == 92
+  expect lick.trickle.is_empty()
+}
+
+test "she crosses a hole without licking its rim" {
+  var ice = Ice(cell => if column_of(cell) < 18 { 0 } else { 100 })
+  ice.add_salt(at(40, 10), 6)
+  lick = lick_from(ice, at(10, 10))
+  expect lick.to == at(17, 10) and lick.after == ice
+}
+
+expect next_lick(salted_slab([]), 0) is none
+
+test "a pinch wears a round hollow" {
+  after = lick_from(salted_slab([(at(10, 10), 6)]), at(10, 10)).after
+  expect [6, 7, 8, 9, 10, 11].map(column => after.thickness_at(at(column, 10)))
+    == [100, 88, 67, 55, 50, 55]
+  expect after.salt_at(at(10, 10)) == 0
+}
+
+test "brine cuts a groove, and salts the place where it stops" {
+  lick = lick_from(salted_slab([(at(10, 10), 6)]), at(10, 10))
+  expect lick.trickle == [11, 12, 13, 14, 15].map(row => at(10, row))
+  expect lick.after.thickness_at(at(10, 15)) == 91
+  expect lick.after.salt_at(at(10, 15)) == 1
+}
+
+test "brine that runs off the bottom is lost" {
+  lick = lick_from(salted_slab([(at(10, 35), 6)]), at(10, 35))
+  expect lick.trickle.size == 2
+  expect next_lick(lick.after, lick.to) is none
+}
+
+test "a lick never adds ice or salt" (heaps: List<(Cell, u8)>, from: Cell) {
+  ice = salted_slab(heaps.map(((cell, grains)) => (cell, Int(grains))))
+  lick = next_lick(ice, from) else return
+  cells = cells_where(_ => true)
+  expect cells.all(cell => lick.after.thickness_at(cell) <= 100)
+  expect cells.sum(cell => lick.after.salt_at(cell)) <= cells.sum(cell => ice.salt_at(cell))
+}
