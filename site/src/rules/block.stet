@@ -1,0 +1,44 @@
+// A fresh block of ice, shaped round its sleeper.
+import math { tau }
+import random
+import ./build { Part }
+import ./footprint { Footprint }
+import ./grid { Cell, distance_squared }
+import ./ice { Ice, max_thickness }
+import ./point { Point, block_height, middle_of, xy }
+
+// The sleeper takes up room, so the ice is thinnest right over it.
+const over_the_sleeper = 84.0
+const far_from_the_sleeper = 180.0
+
+pub fn freeze(footprint: Footprint, seed: Int) -> Ice {
+  // No part of a sleeper is ever bare at the start.
+  claim every part in Part.all {
+    every cell in footprint.cells_of(part) { result.covers(cell) }
+  }
+
+  var dice = random.new(seed)
+  phase = xy(dice.float(), dice.float()) * tau
+  body = Part.all.flat_map(part => footprint.cells_of(part))
+  Ice(cell => {
+    least = if footprint.parts_at(cell).is_empty() { 0 } else { 60 }
+    thickness = depth_at(cell, body) * rounding_at(middle_of(cell), phase)
+    thickness.to_int_clamped(least, max_thickness)
+  })
+}
+
+fn depth_at(cell: Cell, body: [Cell]) -> F64 {
+  var nearest = 64
+  for other in body { nearest = min(nearest, distance_squared(cell, other)) }
+  far = F64(nearest).sqrt() / 8.0
+  over_the_sleeper + (far_from_the_sleeper - over_the_sleeper) * far * far * (3.0 - 2.0 * far)
+}
+
+// This is 0 outside the block, and rises to 1 a little way in from its wavy top and left side.
+fn rounding_at(point: Point, phase: Point) -> F64 {
+  corner = 110.0
+  left = 22.0 + 13.0 * (point.y / 47.0 + phase.y).sin() + 6.0 * (point.y / 19.0 + phase.x).sin()
+  top = 24.0 + 14.0 * (point.x / 71.0 + phase.x).sin() + 6.0 * (point.x / 27.0 + phase.y).sin()
+  inside = corner - (xy(left + corner, top + corner) - point).max(xy(0.0, 0.0)).length()
+  (inside / 40.0).clamp(0.0, 1.0).sqrt()
+}

@@ -1,0 +1,63 @@
+// Where a sleeper lies in the block, and which cells each of its parts touches.
+import ./anatomy { Disc, figure_of, frozen_pose }
+import ./build { Build, Part, part_count }
+import ./grid { Cell, cell_at }
+import ./point { Point, block_height, block_width, cell_size, middle_of, xy }
+import ./sleeper { Sleeper, full_size }
+
+// A disc touches a cell if it comes this near to the cell's middle.
+const touching_distance = cell_size / 2.0
+
+// The corners of the room that a sleeper has.
+const bed_low = xy(72.0, 72.0)
+const bed_high = xy(block_width - 36.0, block_height - 4.0)
+
+pub data Bed { origin: Point, scale: F64 }
+
+// A sleeper is born inside the block, small enough that it can never grow into the glacier or the
+// ground. It may well grow out into the sky.
+pub fn bed_for(born: Build) -> Bed {
+  low = figure_of(born, frozen_pose).bounds().low
+  high = figure_of(Build(part => full_size(born, part)), frozen_pose).bounds().high
+  fit = (bed_high - bed_low).over(high - low)
+  scale = min(fit.x, fit.y)
+  Bed { origin: (bed_low + bed_high - (low + high) * scale) / 2.0, scale }
+}
+
+pub type Footprint { cells: List<List<Cell>> }
+  claim @cells.size == part_count
+
+pub fn Footprint.new(sleeper: Sleeper) -> Footprint {
+  bed = bed_for(sleeper.born)
+  limbs = figure_of(sleeper.build, frozen_pose).limbs
+  cells = Part.all.map(part => {
+    touched_by(limbs.filter(limb => limb.part == part).flat_map(limb => limb.discs), bed)
+  })
+
+  Footprint { cells }
+}
+
+pub fn Footprint.cells_of(self, part: Part) -> [Cell] { @cells[Int(part)] }
+
+pub fn Footprint.parts_at(self, cell: Cell) -> List<Part> {
+  Part.all.filter(part => @cells_of(part).has(cell))
+}
+
+fn touched_by(discs: [Disc], bed: Bed) -> List<Cell> {
+  var cells = Set<Cell>()
+  for disc in discs {
+    middle = bed.origin + disc.middle * bed.scale
+    radius = disc.radius * bed.scale + touching_distance
+    for row in line_at(middle.y - radius)..=line_at(middle.y + radius) {
+      for column in line_at(middle.x - radius)..=line_at(middle.x + radius) {
+        cell = cell_at(column, row) else continue
+        if (middle_of(cell) - middle).length() <= radius { cells.add(cell) }
+      }
+    }
+  }
+
+  cells.keys()
+}
+
+// The row or the column that a coordinate is in.
+fn line_at(coordinate: F64) -> Int { (coordinate / cell_size).floor().to_int_clamped() }
