@@ -11,7 +11,9 @@ pub type Ice { thickness: List<Thickness>, salt: List<Grains> }
   // Salt never hangs in the air.
   claim every cell in 0..cell_count { @thickness[cell] > 0 or @salt[cell] == 0 }
 
-pub fn Ice.new(thickness_at: fn(Cell) -> Thickness) -> Ice {
+pub fn Ice.new(thickness_at: pure fn(Cell) -> Thickness) -> Ice {
+  claim every cell: Cell { result.thickness_at(cell) == thickness_at(cell) }
+
   var thickness = List<Thickness>()
   for cell in 0..cell_count { thickness.push(thickness_at(cell)) }
   Ice { thickness, salt: List.filled(cell_count, 0) }

@@ -40,14 +40,17 @@ pub fn Sleeper.uncovered_on(self, part: Part) -> Int? { @days_uncovered[Int(part
 
 pub fn Sleeper.is_uncovered(self, part: Part) -> Bool { @uncovered_on(part) is not none }
 
-pub fn Sleeper.uncover(edit self, part: Part) {
-  claim @build == old @build and @day == old @day
-  claim @uncovered_on(part) == some(old @uncovered_on(part) else @day)
-  claim every other: Part {
-    other == part or @uncovered_on(other) == old @uncovered_on(other)
+// Notes today's date for each part that's bare for the first time.
+pub fn Sleeper.uncover(edit self, is_bare: pure fn(Part) -> Bool) {
+  claim identical(self, Sleeper { ..old self, days_uncovered: @days_uncovered })
+  claim every part: Part {
+    is_new = is_bare(part) and not old @is_uncovered(part)
+    @uncovered_on(part) == if is_new { some(@day) } else { old @uncovered_on(part) }
   }
 
-  if not @is_uncovered(part) { @days_uncovered[Int(part)] = @day }
+  @days_uncovered = Part.all.map(part => {
+    if is_bare(part) { some(@uncovered_on(part) else @day) } else { @uncovered_on(part) }
+  })
 }
 
 // How much a part will grow in the morning. One that's full grown still takes its share of warmth.
@@ -69,5 +72,5 @@ pub fn Sleeper.next_morning(self) -> Sleeper {
   claim every part: Part { result.uncovered_on(part) == @uncovered_on(part) }
 
   grown = Build(part => @build.size_of(part) + @next_growth(part))
-  Sleeper { ..self, build: grown, day: @day + 1 }
+  Sleeper { ..copy self, build: grown, day: @day + 1 }
 }

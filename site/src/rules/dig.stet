@@ -1,0 +1,110 @@
+// The freeing of one sleeper: salt in the evening, licking at night, and growth in the morning.
+import ./block { freeze }
+import ./build { Build, Part }
+import ./footprint { Footprint }
+import ./glacier { drop_loose_ice, is_joined }
+import ./grid { Cell, columns }
+import ./hold { is_bare, is_held }
+import ./ice { Ice, max_thickness }
+import ./night { Night, lick_all_night }
+import ./sleeper { Sleeper }
+import ./tongue { grains_in_a_pinch }
+
+pub const pinches_in_an_evening = 16
+
+const first_place_of_tongue = 7 * columns + 9
+
+pub type Dig {
+  pub readonly ice: Ice,
+  pub readonly sleeper: Sleeper,
+  pub readonly tongue: Cell,
+  // This evening's salt is kept apart from the ice, so that it can be taken back.
+  pub readonly pinches: List<Cell>,
+}
+  claim @pinches.size <= pinches_in_an_evening
+
+pub fn Dig.new(born: Build, seed: Int) -> Dig {
+  claim result.sleeper.build == born
+  claim every part: Part { not result.sleeper.is_uncovered(part) }
+
+  sleeper = Sleeper(born)
+  Dig { ice: freeze(Footprint(sleeper), seed), sleeper, tongue: first_place_of_tongue, pinches: [] }
+}
+
+pub fn Dig.is_free(self) -> Bool {
+  // A creature is free exactly when none of its parts touches ice that's joined to the glacier.
+  claim result == every part: Part {
+    every cell in Footprint(@sleeper).cells_of(part) { not is_joined(@ice, cell) }
+  }
+
+  not is_held(@ice, Footprint(@sleeper))
+}
+
+pub fn Dig.pinches_left(self) -> Int { pinches_in_an_evening - @pinches.size }
+
+// A pinch that would miss the ice isn't spent.
+pub fn Dig.sprinkle(edit self, cell: Cell) {
+  claim identical(self, Dig { ..old self, pinches: @pinches })
+
+  if @pinches_left() > 0 and @ice.covers(cell) { @pinches.push(cell) }
+}
+
+pub fn Dig.take_back_pinch(edit self) {
+  claim identical(self, Dig { ..old self, pinches: @pinches })
+
+  _ = @pinches.pop()
+}
+
+pub fn Dig.salted_ice(self) -> Ice {
+  var ice = @ice
+  for cell in @pinches { ice.add_salt(cell, grains_in_a_pinch) }
+  ice
+}
+
+// Goes on to the next evening, unless the sleeper comes free in the night.
+pub fn Dig.pass_night(edit self) -> Night {
+  claim result.ice_at_dusk == old @salted_ice() and result.tongue_at_dusk == old @tongue
+
+  // A part grows only if it was uncovered already, or if this night's licking has bared it.
+  claim every part: Part {
+    @sleeper.build.size_of(part) == old @sleeper.build.size_of(part)
+      or old @sleeper.is_uncovered(part)
+      or is_bare(part, result.ice(), Footprint(old @sleeper))
+  }
+
+  // A part comes to count as uncovered only by being bare, before the morning's growth or after it.
+  claim every part: Part {
+    if @sleeper.is_uncovered(part) and not old @sleeper.is_uncovered(part) {
+      is_bare(part, result.ice(), Footprint(old @sleeper))
+        or is_bare(part, @ice, Footprint(@sleeper))
+    }
+  }
+
+  footprint = Footprint(@sleeper)
+  night = lick_all_night(@salted_ice(), @tongue, footprint)
+  @ice = night.ice()
+  @tongue = night.tongue()
+  @pinches = []
+  if not is_held(@ice, footprint) { return night }
+
+  @sleeper.uncover(part => is_bare(part, night.ice(), footprint))
+  @sleeper = @sleeper.next_morning()
+  grown = Footprint(@sleeper)
+  thaw_new_growth(edit @ice, @sleeper, footprint, grown)
+
+  // A neck that grows can push a sleeping head out into the open.
+  @sleeper.uncover(part => is_bare(part, @ice, grown))
+  night
+}
+
+// A warm part melts the ice that it grows into, except where that lies on a part that's asleep.
+fn thaw_new_growth(edit ice: Ice, sleeper: Sleeper, before: Footprint, after: Footprint) {
+  for part in Part.all {
+    for cell in after.cells_of(part) {
+      is_warm = after.parts_at(cell).all(other => sleeper.is_uncovered(other))
+      if is_warm and not before.cells_of(part).has(cell) { ice.wear(cell, max_thickness) }
+    }
+  }
+
+  _ = drop_loose_ice(edit ice)
+}

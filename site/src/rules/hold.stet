@@ -1,0 +1,24 @@
+// What the ice has let go of, and what it still holds.
+import ./build { Part }
+import ./footprint { Footprint }
+import ./glacier { is_joined, joined_cells }
+import ./ice { Ice }
+
+pub fn is_held(ice: Ice, footprint: Footprint) -> Bool {
+  claim result == any part in Part.all {
+    any cell in footprint.cells_of(part) { is_joined(ice, cell) }
+  }
+
+  joined = joined_cells(ice)
+  Part.all.any(part => footprint.cells_of(part).any(cell => joined.has(cell)))
+}
+
+// How many of a part's cells still have ice on them.
+pub fn ice_on(part: Part, ice: Ice, footprint: Footprint) -> Int {
+  footprint.cells_of(part).count(cell => ice.covers(cell))
+}
+
+// A part counts as uncovered once at least half of it is clear.
+pub fn is_bare(part: Part, ice: Ice, footprint: Footprint) -> Bool {
+  2 * ice_on(part, ice, footprint) <= footprint.cells_of(part).size
+}
