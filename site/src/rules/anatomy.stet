@@ -10,7 +10,7 @@ pub data Limb { part: Part, tone: Tone, discs: List<Disc> }
 // These are in degrees. `stretch` splays the legs fore and aft, and `stride` parts each pair.
 pub data Pose { stretch: F64 = 0.0, stride: F64 = 0.0, sway: F64 = 0.0, flap: F64 = 0.0 }
 
-pub const frozen_pose = Pose { stretch: 30.0, stride: 11.0 }
+pub const frozen_pose = Pose { stretch: 48.0, stride: 9.0 }
 
 // The limbs are in order from back to front.
 pub data Figure { limbs: List<Limb>, head: Disc, belly: Disc, nose: Disc }

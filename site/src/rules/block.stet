@@ -31,8 +31,10 @@ fn depth_at(cell: Cell, body: [Cell]) -> F64 {
   var nearest = 64
   for other in body { nearest = min(nearest, distance_squared(cell, other)) }
   far = F64(nearest).sqrt() / 8.0
-  over_the_sleeper + (far_from_the_sleeper - over_the_sleeper) * far * far * (3.0 - 2.0 * far)
+  over_the_sleeper + (far_from_the_sleeper - over_the_sleeper) * eased(far)
 }
+
+fn eased(share: F64) -> F64 { share * share * (3.0 - 2.0 * share) }
 
 // This is 0 outside the block, and rises to 1 a little way in from its wavy top and left side.
 fn rounding_at(point: Point, phase: Point) -> F64 {
@@ -40,5 +42,5 @@ fn rounding_at(point: Point, phase: Point) -> F64 {
   left = 22.0 + 13.0 * (point.y / 47.0 + phase.y).sin() + 6.0 * (point.y / 19.0 + phase.x).sin()
   top = 24.0 + 14.0 * (point.x / 71.0 + phase.x).sin() + 6.0 * (point.x / 27.0 + phase.y).sin()
   inside = corner - (xy(left + corner, top + corner) - point).max(xy(0.0, 0.0)).length()
-  (inside / 40.0).clamp(0.0, 1.0).sqrt()
+  eased((inside / 36.0).clamp(0.0, 1.0))
 }
