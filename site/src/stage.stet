@@ -1,6 +1,7 @@
 // The canvas.
 import browser
 import ./paint/camera { Camera }
+import ./paint/cow { Cow }
 import ./paint/creature { draw_creature }
 import ./paint/ice_picture { IcePicture }
 import ./paint/land
@@ -25,6 +26,7 @@ fn animate(canvas: HTMLCanvasElement) {
     camera = fit(canvas, pen)
     draw_sky(pen, camera, Light {}, seconds)
     land.draw_mountains(pen, camera)
+    Cow {}.draw_body(pen, seconds)
     picture.draw_back(pen)
     placed(pen, bed.origin, bed.scale, () => {
       draw_creature(pen, figure_of(dig.sleeper.build, frozen_pose), 32, false)
@@ -33,6 +35,7 @@ fn animate(canvas: HTMLCanvasElement) {
     picture.draw_front(pen)
     land.draw_glacier(pen)
     land.draw_ground(pen, camera)
+    Cow {}.draw_head(pen, seconds, none)
   }
 }
 
