@@ -19,3 +19,11 @@ main {
 .scene { position: relative; min-height: 0; }
 
 #stage { position: absolute; width: 100%; height: 100%; }
+
+#stage.salting { cursor: crosshair; touch-action: none; }
+
+aside { display: flex; flex-direction: column; gap: 14px; padding: 18px 20px 12px; overflow-y: auto; }
+
+aside section { display: grid; gap: 9px; }
+
+h1 { font-size: 1.65rem; color: #fdeccd; }

@@ -1,12 +1,78 @@
-import test_tabs { css, open_tab, wait }
+import test_tabs { TestColor, css, wait }
+import ./helpers {
+  color_of, on_the_ears, open_game, pass_night, point_to, salt, text_of, x_of, y_of,
+}
 
-test "the first screen shows a warm-colored sleeper in blue ice" with test_tabs {
-  tab = open_tab("/")
+with test_tabs
 
-  // At this size, the canvas has one pixel for each unit of the scene.
-  tab.resize(1400, 900)
-  wait(100ms)
-  belly = tab.color_at(css("#stage"), 330.0 + 300.0, 280.0 + 262.0)
-  ice = tab.color_at(css("#stage"), 330.0 + 580.0, 280.0 + 262.0)
-  expect belly.r > belly.b and ice.b > ice.r + 50
+const white = TestColor { r: 255, g: 255, b: 255, a: 255 }
+
+// The first sleeper's coat is hsl(24 72% 60%).
+const coat = TestColor { r: 226, g: 138, b: 80, a: 255 }
+
+test "the first screen shows a warm-colored sleeper in blue ice" {
+  tab = open_game()
+  (belly, ice) = (color_of(tab, 25, 21), color_of(tab, 48, 21))
+  expect belly.r > belly.b and belly != coat and ice.b > ice.r + 50
+}
+
+test "a pinch lands under the pointer, and Undo takes it back" {
+  tab = open_game()
+  expect tab.is_disabled("Undo")
+  salt(tab, [(45, 20), (45, 30)])
+  expect text_of(tab, "#salt-left") == "14 pinches"
+  tab.click("Undo")
+  expect text_of(tab, "#salt-left") == "15 pinches"
+  expect color_of(tab, 45, 20) == white and color_of(tab, 45, 30) != white
+}
+
+test "a drag leaves a pinch every two cells, until it's let go" {
+  tab = open_game()
+  point_to(tab, 40, 20)
+  tab.pointer_down()
+  for column in 41..=46 { point_to(tab, column, 20) }
+  tab.pointer_up()
+  point_to(tab, 50, 20)
+  expect text_of(tab, "#salt-left") == "12 pinches"
+}
+
+test "a touch that's interrupted pours no more" {
+  tab = open_game()
+  tab.finger_down(css("#stage"), x_of(40), y_of(20))
+  tab.cancel_touch()
+  point_to(tab, 46, 20)
+  expect text_of(tab, "#salt-left") == "15 pinches"
+}
+
+test "no salt is spent on the sky, on the cow or during the night" {
+  tab = open_game()
+  salt(tab, [(0, 0), (-10, -5)])
+  expect text_of(tab, "#salt-left") == "16 pinches"
+  tab.click("Call the cow")
+  expect tab.is_disabled("Call the cow")
+  salt(tab, [(45, 20)])
+  wait(2s)
+  expect text_of(tab, "#salt-left") == "16 pinches"
+}
+
+test "her tongue goes to the salt, and licks the ice there away" {
+  tab = open_game()
+  salt(tab, List.filled(8, (25, 21)))
+  tab.click("Call the cow")
+  wait(1800ms)
+  tongue = color_of(tab, 25, 21)
+  expect tongue.r > 180 and tongue.b > tongue.g
+  wait(6s)
+  expect not tab.is_disabled("Call the cow")
+  expect color_of(tab, 24, 20) == coat
+}
+
+test "ears that are uncovered early grow right out of the block" {
+  tab = open_game()
+  salt(tab, on_the_ears)
+  expect color_of(tab, 23, 0).b > 130
+  for _ in 0..4 { pass_night(tab) }
+
+  // The far ear is hsl(24 52% 44%).
+  expect color_of(tab, 23, 0) == TestColor { r: 171, g: 101, b: 54, a: 255 }
 }

@@ -1,41 +1,69 @@
-// The canvas.
+// The canvas, and the hand that sprinkles salt on it.
 import browser
+import ./game
 import ./paint/camera { Camera }
-import ./paint/cow { Cow }
-import ./paint/creature { draw_creature }
-import ./paint/ice_picture { IcePicture }
-import ./paint/land
-import ./paint/pen { Pen, placed }
-import ./paint/sky { Light, draw_sky }
-import ./rules/anatomy { figure_of, frozen_pose }
-import ./rules/build { Build }
-import ./rules/dig { Dig }
-import ./rules/footprint { bed_for }
+import ./paint/pen { Pen }
+import ./paint/scene { Scene }
+import ./rules/grid { Cell, distance_squared }
+import ./rules/point { cell_under, xy }
+
+// A drag leaves a pinch each time that it has gone this many cells.
+const pinch_spacing = 2
+
+// A pointer that's down, and where it last sprinkled.
+data Pour { pointer: Int, last: Cell? = none }
+
+var hand: Cell? = none
+var pour: Pour? = none
 
 pub view Stage() {
-  <canvas id="stage" role="img" aria-label="The ice" on.mount={await animate(element)}></canvas>
+  <canvas
+    id="stage"
+    role="img"
+    aria-label="The ice"
+    class.salting={game.is_evening}
+    on.mount={await animate(element)}
+    on.pointerdown={
+      if event.button == 0 and game.is_evening { @pour = Pour { pointer: event.id } }
+      move_hand(event)
+    }
+    on.pointermove={move_hand(event)}
+    on.pointerup={@pour = none}
+    on.pointercancel={@pour = none}
+    on.pointerleave={@hand = none}
+  ></canvas>
+}
+
+// A button that's let go in another window is never reported.
+task stop_pouring {
+  loop {
+    await Window.wait_for(["blur"])
+    @pour = none
+  }
+}
+
+fn move_hand(event: PointerEvent) {
+  @hand = cell_under(Camera(event.width, event.height).point_at(xy(event.x, event.y)))
+  cell = @hand else return
+  held = @pour else return
+  is_too_near = held.last is some(last) and distance_squared(last, cell) < pinch_spacing.pow(2)
+  if held.pointer != event.id or is_too_near { return }
+  game.sprinkle(cell)
+  @pour = Pour { pointer: event.id, last: cell }
 }
 
 fn animate(canvas: HTMLCanvasElement) {
   pen = canvas.get_context("2d") else return
-  dig = Dig(Build.ordinary(), 1)
-  picture = IcePicture(dig.ice)
-  bed = bed_for(dig.sleeper.born)
+  var scene = Scene(game.shot)
+  var last_frame = await Window.next_frame()
   loop {
-    seconds = (await Window.next_frame()) / 1000.0
-    camera = fit(canvas, pen)
-    draw_sky(pen, camera, Light {}, seconds)
-    land.draw_mountains(pen, camera)
-    Cow {}.draw_body(pen, seconds)
-    picture.draw_back(pen)
-    placed(pen, bed.origin, bed.scale, () => {
-      draw_creature(pen, figure_of(dig.sleeper.build, frozen_pose), 32, false)
-    })
+    scene.draw(pen, fit(canvas, pen))
+    now = await Window.next_frame()
+    scene.cut_to(game.shot)
 
-    picture.draw_front(pen)
-    land.draw_glacier(pen)
-    land.draw_ground(pen, camera)
-    Cow {}.draw_head(pen, seconds, none)
+    // A hidden tab gets no frames, so a long gap counts as a short one.
+    scene.advance(min(now - last_frame, 500.0) / 1000.0, @hand)
+    last_frame = now
   }
 }
 

@@ -1,8 +1,10 @@
 // The cow. She's too large for the picture, so mostly we see her head and her forelegs.
 import browser
+import ../rules/anatomy { Disc, blend }
 import ../rules/point { Point, heading, xy }
+import ./creature { outline_of }
 import ./pen {
-  Pen, fill_disc, fill_oval, fill_shape, placed, scatter, shade_downward, stroke_shape,
+  Pen, fill_disc, fill_oval, fill_shape, placed, scatter, shade_downward, stroke_path, stroke_shape,
 }
 
 const coat = "#c96f35"
@@ -85,8 +87,8 @@ fn draw_lock(pen: Pen, root: Point, scale: F64, swing: F64, color: Str) {
 pub fn Cow.draw_head(self, pen: Pen, seconds: F64, tip: Point?) {
   chew = heading(seconds * 200.0) * 2.5 * (1.0 - @lean)
   @on_head(pen, seconds, () => {
-    fill_oval(pen, xy(0.0, 118.0 + 22.0 * @lean) + chew, 54.0, 24.0, "#e2ab92")
-    fill_oval(pen, xy(0.0, 112.0 + 20.0 * @lean), 45.0, 19.0, "#5a1e2c")
+    fill_oval(pen, xy(0.0, 100.0 + 22.0 * @lean) + chew, 62.0, 42.0, "#e2ab92")
+    fill_oval(pen, xy(0.0, 97.0 + 21.0 * @lean), 53.0, 33.0, "#5a1e2c")
   })
 
   if tip is some(end) { @draw_tongue(pen, seconds, end) }
@@ -105,13 +107,32 @@ fn Cow.draw_tongue(self, pen: Pen, seconds: F64, tip: Point) {
   length = (tip - mouth).length()
   out = mouth + heading(90.0 + @tilt()) * (0.45 * length)
   sag = tip + xy(-0.3, 0.1 + 0.04 * (seconds * 7.0).sin()) * length
-  line = "M{mouth.x} {mouth.y}C{out.x} {out.y} {sag.x} {sag.y} {tip.x} {tip.y}"
-  stroke_shape(pen, line, 48.0, "#b8466a")
-  fill_disc(pen, tip, 30.0 * @lean, "#b8466a")
-  stroke_shape(pen, line, 42.0, "#f0829a")
-  fill_disc(pen, tip, 27.0 * @lean, "#f0829a")
-  stroke_shape(pen, line, 24.0, "#f696a8")
-  stroke_shape(pen, line, 3.0, "#d4617f")
+  discs = List.filled_by(25, step => {
+    along = F64(step) / 24.0
+    x = blend([mouth.x, out.x, sag.x, tip.x], along)
+    y = blend([mouth.y, out.y, sag.y, tip.y], along)
+    ripple = 0.07 * length * along * (1.0 - along) * (9.0 * along - 10.0 * seconds).sin()
+    Disc {
+      middle: xy(x, y + ripple),
+      radius: blend([37.0, 24.0, 40.0, 19.0], along) * @lean.sqrt(),
+    }
+  })
+
+  outline = outline_of(discs)
+  stroke_path(pen, outline, 5.0, "#b8466a")
+  pen.fill_style = "#f0829a"
+  pen.fill(outline)
+
+  groove = Path2D()
+  for step, disc in discs {
+    if step < 23 { groove.line_to(disc.middle.x, disc.middle.y) }
+    for bud in 0..3 {
+      offset = heading(360.0 * scatter(step, bud)) * (0.72 * disc.radius)
+      fill_disc(pen, disc.middle + offset, 2.0, "#f9adbb")
+    }
+  }
+
+  stroke_path(pen, groove, 3.0, "#d4617f")
 }
 
 fn Cow.draw_face(self, pen: Pen, seconds: F64) {

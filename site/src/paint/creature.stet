@@ -18,7 +18,7 @@ fn color_of(tone: Tone, hue: Int) -> Text {
 
 pub fn draw_creature(pen: Pen, figure: Figure, hue: Int, is_awake: Bool) {
   ink = "hsl({hue} 45% 17%)"
-  paths = figure.limbs.map(limb => outline_of(limb))
+  paths = figure.limbs.map(limb => outline_of(limb.discs))
 
   // The fills hide the inner half of these lines, which leaves one line round the whole creature.
   for path in paths { stroke_path(pen, path, 6.0, ink) }
@@ -36,11 +36,11 @@ pub fn draw_creature(pen: Pen, figure: Figure, hue: Int, is_awake: Bool) {
   placed(pen, figure.head.middle, figure.head.radius / 37.0, () => draw_face(pen, ink, is_awake))
 }
 
-// Goes up one side of a limb, round its tip, down the other side and round its root.
-fn outline_of(limb: Limb) -> Path2D {
+// Goes up one side of a chain of discs, round its tip, down the other side and round its root.
+pub fn outline_of(discs: [Disc]) -> Path2D {
   path = Path2D()
-  trace_side(path, limb.discs)
-  trace_side(path, limb.discs.reversed())
+  trace_side(path, discs)
+  trace_side(path, discs.reversed())
   path.close_path()
   path
 }

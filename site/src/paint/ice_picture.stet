@@ -9,12 +9,7 @@ import ./pen { Pen, fill_shape, stroke_path }
 const gleams = "M150 0H215L20 456H-45ZM238 0H252L57 456H43ZM560 0H600L405 456H365Z"
 
 // It's slow to work out, so it's kept for as long as the ice stays the same.
-pub type IcePicture {
-  pub readonly ice: Ice,
-  outline: Path2D,
-  terraces: Path2D,
-  shading: OffscreenCanvas,
-}
+pub type IcePicture { outline: Path2D, terraces: Path2D, shading: OffscreenCanvas }
 
 pub fn IcePicture.new(ice: Ice) -> IcePicture {
   // Even the thinnest ice can hold a sleeper, so the outline treats it as fairly thick.
@@ -22,15 +17,10 @@ pub fn IcePicture.new(ice: Ice) -> IcePicture {
     if ice.covers(cell) { F64(min(ice.thickness_at(cell), 60) + 30) } else { 0.0 }
   })
 
-  terraces = [28.5, 56.5, 112.5, 150.5].flat_map(
+  terraces = [28.5, 56.5, 120.5, 185.5].flat_map(
     level => contours(level, cell => F64(ice.thickness_at(cell)))
   )
-  IcePicture {
-    ice,
-    outline: smooth_path(edges),
-    terraces: smooth_path(terraces),
-    shading: shade(ice),
-  }
+  IcePicture { outline: smooth_path(edges), terraces: smooth_path(terraces), shading: shade(ice) }
 }
 
 fn smooth_path(loops: [List<Point>]) -> Path2D {
@@ -63,11 +53,11 @@ fn shade(ice: Ice) -> OffscreenCanvas {
 
 // Thick ice is milky, and thin ice is clear and blue.
 fn color_at(ice: Ice, cell: Cell) -> Text {
-  depth = min(F64(ice.thickness_at(cell)) / 180.0, 1.0)
+  depth = min(F64(ice.thickness_at(cell)) / 220.0, 1.0)
   slope =
     rise(ice, cell, 1, 0) - rise(ice, cell, -1, 0) + rise(ice, cell, 0, 1) - rise(ice, cell, 0, -1)
-  lightness = 72.0 + 12.0 * depth + 17.0 * (slope / 110.0).tanh() - 0.28 * F64(row_of(cell))
-  "hsl({190 + row_of(cell) / 3} 76% {lightness.to_fixed(0)}% / {(0.34 + 0.5 * depth * depth).to_fixed(2)})"
+  lightness = 72.0 + 12.0 * depth + 17.0 * (slope / 130.0).tanh() - 0.28 * F64(row_of(cell))
+  "hsl({190 + row_of(cell) / 3} 76% {lightness.to_fixed(0)}% / {(0.38 + 0.48 * depth * depth).to_fixed(2)})"
 }
 
 fn rise(ice: Ice, cell: Cell, across: Int, down: Int) -> F64 {

@@ -32,7 +32,7 @@ fn Curve.limb(self, part: Part, tone: Tone, profile: [F64], girth: F64) -> Limb 
 }
 
 // The Bézier curve that has `values` as its controls.
-fn blend(values: [F64], along: F64) -> F64 {
+pub fn blend(values: [F64], along: F64) -> F64 {
   if values.size == 1 { return values[0] }
   blend(values[..values.size - 1], along) * (1.0 - along) + blend(values[1..], along) * along
 }

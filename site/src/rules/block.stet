@@ -8,8 +8,8 @@ import ./ice { Ice, max_thickness }
 import ./point { Point, block_height, middle_of, xy }
 
 // The sleeper takes up room, so the ice is thinnest right over it.
-const over_the_sleeper = 84.0
-const far_from_the_sleeper = 180.0
+const over_the_sleeper = 76.0
+const far_from_the_sleeper = 230.0
 
 pub fn freeze(footprint: Footprint, seed: Int) -> Ice {
   // No part of a sleeper is ever bare at the start.

@@ -23,6 +23,8 @@ pub fn Ice.thickness_at(self, cell: Cell) -> Thickness { @thickness[cell] }
 
 pub fn Ice.covers(self, cell: Cell) -> Bool { @thickness[cell] > 0 }
 
+pub fn Ice.has_shape_of(self, other: Ice) -> Bool { @thickness == other.thickness }
+
 pub fn Ice.salt_at(self, cell: Cell) -> Grains {
   claim result == 0 or @covers(cell)
 

@@ -9,7 +9,7 @@ pub const grains_in_a_pinch = 6
 
 // A lick also mops up this much from each cell that's next to its middle.
 const grains_mopped = 2
-const hollow_radius_squared = 12
+const hollow_radius_squared = 14
 const trickle_length = 5
 const trickle_depth = 9
 
@@ -69,10 +69,19 @@ fn wear_hollow(edit ice: Ice, middle: Cell) -> Grains {
     grains += ice.take_salt(cell, grains_mopped)
   }
 
-  depth = 8 + 7 * min(grains, 8)
-  for cell in cells_where(cell => distance_squared(middle, cell) < hollow_radius_squared) {
+  hollow = cells_where(cell => distance_squared(middle, cell) < hollow_radius_squared)
+  heaps = hollow.map(cell => (cell, ice.salt_at(cell)))
+  depth = 8 + 8 * min(grains, 8)
+  for cell in hollow {
     nearness = hollow_radius_squared - distance_squared(middle, cell)
     ice.wear(cell, depth * nearness / hollow_radius_squared)
+  }
+
+  // Where she licks right through, the salt that was there is pushed to the rim.
+  rim = hollow.filter(cell => ice.covers(cell))
+  for (cell, heap) in heaps {
+    if ice.covers(cell) { continue }
+    if rim.min_by(edge => distance_squared(cell, edge)) is some(edge) { ice.add_salt(edge, heap) }
   }
 
   grains

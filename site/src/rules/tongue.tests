@@ -37,8 +37,14 @@ expect next_lick(salted_slab([]), 0) is none
 test "a pinch wears a round hollow" {
   after = lick_from(salted_slab([(at(10, 10), 6)]), at(10, 10)).after
   expect [6, 7, 8, 9, 10, 11].map(column => after.thickness_at(at(column, 10)))
-    == [100, 88, 67, 55, 50, 55]
+    == [100, 80, 60, 48, 44, 48]
   expect after.salt_at(at(10, 10)) == 0
+}
+
+test "when she licks through under a heap, the rest of it is pushed to the rim" {
+  var ice = Ice(cell => if cell == at(10, 10) { 1 } else { 100 })
+  ice.add_salt(at(10, 10), 18)
+  expect lick_from(ice, at(10, 10)).after.salt_at(at(10, 9)) == 12
 }
 
 test "brine cuts a groove, and salts the place where it stops" {

@@ -1,0 +1,40 @@
+// The state of the game, and all that the player can do to it.
+import ./rules/build { Build }
+import ./rules/dig { Dig }
+import ./rules/grid { Cell }
+import ./shots { Shot, shots_of }
+
+pub var dig = Dig(Build.ordinary(), 1)
+var playing: Shot? = none
+
+// While a night is being shown, `dig` is already at its end. So whatever is drawn comes from this.
+pub live shot = @playing else Shot.at_rest(@dig, @dig.is_free())
+pub live is_playing = @playing is not none
+pub live is_evening = @shot.beat == :evening
+
+pub fn sprinkle(cell: Cell) {
+  if @is_evening { @dig.sprinkle(cell) }
+}
+
+pub fn take_back_pinch() {
+  if @is_evening { @dig.take_back_pinch() }
+}
+
+pub action call_the_cow() {
+  skip if running
+
+  if not @is_evening { return }
+  sleeper = copy @dig.sleeper
+  night = @dig.pass_night()
+  for next in shots_of(sleeper, night, @dig) {
+    @playing = next
+    await sleep(next.duration)
+  }
+
+  @playing = none
+}
+
+pub fn skip_ahead() {
+  call_the_cow.stop()
+  @playing = none
+}

@@ -1,0 +1,42 @@
+import browser
+import math { tau }
+import ../rules/grid { Cell, cell_count }
+import ../rules/ice { Ice }
+import ../rules/point { cell_size, heading, middle_of }
+import ../rules/tongue { reach }
+import ./pen { Pen, fill_disc, scatter, stroke_path }
+
+pub fn draw_salt(pen: Pen, ice: Ice) {
+  crystals = Path2D()
+  for cell in 0..cell_count {
+    for grain in 0..min(ice.salt_at(cell), 40) {
+      // A heap spreads outward like the seeds of a sunflower.
+      angle = 137.5 * F64(grain) + 360.0 * scatter(cell, 0)
+      place = middle_of(cell) + heading(angle) * (4.4 * F64(grain).sqrt())
+      corner = heading(90.0 * scatter(cell, grain)) * (2.4 + 1.2 * scatter(grain, cell))
+      crystals.move_to(place.x + corner.x, place.y + corner.y)
+      crystals.line_to(place.x - corner.y, place.y + corner.x)
+      crystals.line_to(place.x - corner.x, place.y - corner.y)
+      crystals.line_to(place.x + corner.y, place.y - corner.x)
+      crystals.close_path()
+    }
+  }
+
+  stroke_path(pen, crystals, 2.0, "rgb(40 60 120 / 0.6)")
+  pen.fill_style = "#fff"
+  pen.fill(crystals)
+}
+
+// Shows where her tongue will start, and how far its first lick can go.
+pub fn draw_reach(pen: Pen, tongue: Cell, seconds: F64) {
+  middle = middle_of(tongue)
+  ring = Path2D()
+  ring.arc(middle.x, middle.y, F64(reach) * cell_size, 0, tau)
+  pen.save()
+  pen.set_line_dash([3.0, 9.0])
+  pen.line_dash_offset = -6.0 * seconds
+  stroke_path(pen, ring, 3.0, "#ff7fa5")
+  pen.restore()
+  fill_disc(pen, middle, 6.5, "#fff")
+  fill_disc(pen, middle, 4.5, "#f0608a")
+}

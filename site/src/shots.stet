@@ -1,0 +1,53 @@
+// The rules settle a whole night at once. This cuts it into shots, which the page shows in turn.
+import ./rules/build { Build }
+import ./rules/dig { Dig }
+import ./rules/grid { Cell }
+import ./rules/ice { Ice }
+import ./rules/night { Night }
+import ./rules/sleeper { Sleeper }
+
+pub type Beat =
+  | evening
+  | reaching
+  | lapping(trickle: List<Cell>, cells_fallen: Int)
+  | dawn
+  | growing(from: Build)
+  | leaving
+  | gone
+
+pub data Shot { beat: Beat, ice: Ice, sleeper: Sleeper, tongue: Cell, duration: Duration = 0s }
+
+// What shows while the page waits for the player.
+pub fn Shot.at_rest(dig: Dig, is_free: Bool) -> Shot {
+  beat: Beat = if is_free { :gone } else { :evening }
+  Shot { beat, ice: dig.salted_ice(), sleeper: dig.sleeper, tongue: dig.tongue }
+}
+
+pub fn Shot.is_night(self) -> Bool { @beat is :reaching | :lapping(_, _) }
+
+// `sleeper` is as it was at dusk, and `after` is how the night turned out.
+pub fn shots_of(sleeper: Sleeper, night: Night, after: Dig) -> List<Shot> {
+  var shots = List<Shot>()
+  for at, lick in night.licks {
+    // She lingers over a good taste, and it takes her a moment to get her tongue out at first.
+    duration = if lick.grains > 3 { 140ms } else { 65ms }
+    swing = Shot {
+      beat: :reaching,
+      ice: lick.before,
+      sleeper: copy sleeper,
+      tongue: lick.to,
+      duration,
+    }
+
+    shots.push(Shot { ..swing, duration: if at == 0 { 700ms } else { duration } })
+    shots.push(Shot { ..swing, beat: :lapping(lick.trickle, lick.fallen.size), ice: lick.after })
+  }
+
+  last = Shot { beat: :dawn, ice: night.ice(), sleeper, tongue: after.tongue, duration: 900ms }
+  if after.is_free() {
+    return shots + [Shot { ..last, beat: :leaving, duration: 3600ms }]
+  }
+
+  morning = Shot { ..Shot.at_rest(after, false), beat: :growing(sleeper.build), duration: 1600ms }
+  if after.sleeper.build == sleeper.build { shots + [last] } else { shots + [last, morning] }
+}
