@@ -24,6 +24,13 @@ main {
 
 aside { display: flex; flex-direction: column; gap: 14px; padding: 18px 20px 12px; overflow-y: auto; }
 
-aside section { display: grid; gap: 9px; }
+aside section { display: grid; gap: 9px; padding-top: 14px; border-top: 1px solid #ffffff1c; }
 
 h1 { font-size: 1.65rem; color: #fdeccd; }
+
+h2 { font-size: 1.2rem; color: #fdeccd; }
+
+aside p { margin: 0; color: #c3c9e8; line-height: 1.4; }
+
+/* The buttons below stay put as the words change. */
+#narration { min-height: 4.2em; }

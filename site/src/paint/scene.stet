@@ -1,8 +1,8 @@
 // Puts the whole picture together, and moves it smoothly from one shot to the next.
 import browser
 import ../rules/anatomy { figure_of, frozen_pose }
-import ../rules/build { Build, largest }
-import ../rules/footprint { Bed, bed_for }
+import ../rules/build { Build, Part, largest }
+import ../rules/footprint { Bed, Footprint, bed_for }
 import ../rules/grid { Cell, cells_where }
 import ../rules/point { Point, heading, middle_of }
 import ../shots { Shot }
@@ -13,13 +13,14 @@ import ./effects { Effect, draw_breath, effect_seconds }
 import ./ice_picture { IcePicture }
 import ./land
 import ./pen { Pen, placed }
-import ./salt { draw_reach, draw_salt }
+import ./marks { draw_last_holds, draw_reach, draw_salt }
 import ./sky { Light, draw_sky }
 
 pub type Scene {
   shot: Shot,
   bed: Bed,
   ice: IcePicture,
+  holds: List<Cell>,
   seconds: F64 = 0.0,
   shot_began: F64 = 0.0,
   light: Light = Light {},
@@ -28,7 +29,14 @@ pub type Scene {
 }
 
 pub fn Scene.new(shot: Shot) -> Scene {
-  Scene { shot, bed: bed_for(shot.sleeper.born), ice: IcePicture(shot.ice) }
+  Scene { shot, bed: bed_for(shot.sleeper.born), ice: IcePicture(shot.ice), holds: holds_in(shot) }
+}
+
+// The cells where ice touches the sleeper. They're only shown in the evening.
+fn holds_in(shot: Shot) -> List<Cell> {
+  if shot.beat != :evening { return [] }
+  footprint = Footprint(shot.sleeper)
+  Part.all.flat_map(part => footprint.cells_of(part)).filter(cell => shot.ice.covers(cell))
 }
 
 pub fn Scene.cut_to(edit self, shot: Shot) {
@@ -44,6 +52,7 @@ pub fn Scene.cut_to(edit self, shot: Shot) {
 
   if not shot.ice.has_shape_of(@shot.ice) { @ice = IcePicture(shot.ice) }
   if shot.sleeper.born != @shot.sleeper.born { @bed = bed_for(shot.sleeper.born) }
+  @holds = holds_in(shot)
   @shot = shot
   @shot_began = @seconds
 }
@@ -81,6 +90,7 @@ pub fn Scene.draw(self, pen: Pen, camera: Camera) {
   @ice.draw_front(pen)
   land.draw_glacier(pen)
   land.draw_ground(pen, camera)
+  draw_last_holds(pen, @holds, @seconds)
   draw_salt(pen, @shot.ice)
   if @shot.beat == :evening { draw_reach(pen, @shot.tongue, @seconds) }
   for effect in @effects { effect.draw(pen, @seconds) }

@@ -1,6 +1,6 @@
 import ./grid { cells_where, column_of, row_of }
 import ./helpers { at }
-import ./hold { ice_on }
+import ./hold { ice_on, percent_clear }
 
 fn ordinary_dig() -> Dig { Dig(Build.ordinary(), 1) }
 
@@ -33,6 +33,7 @@ test "a part wakes when half of it is clear, and not one cell sooner" {
   short_by = each(0, 1)
   clear = belly[..belly.size.ceil_div(2) - short_by]
   var dig = dig_in(Ice(cell => if clear.has(cell) { 0 } else { 50 }))
+  expect percent_clear(:belly, dig.ice, ordinary_footprint()) == 50 - short_by
   _ = dig.pass_night()
   expect dig.sleeper.is_uncovered(:belly) == (short_by == 0)
 }

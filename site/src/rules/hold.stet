@@ -18,6 +18,12 @@ pub fn ice_on(part: Part, ice: Ice, footprint: Footprint) -> Int {
   footprint.cells_of(part).count(cell => ice.covers(cell))
 }
 
+// This rounds down, so it never shows 50 for a part that isn't bare.
+pub fn percent_clear(part: Part, ice: Ice, footprint: Footprint) -> Int {
+  cells = footprint.cells_of(part).size
+  if cells == 0 { 100 } else { 100 * (cells - ice_on(part, ice, footprint)) / cells }
+}
+
 // A part counts as uncovered once at least half of it is clear.
 pub fn is_bare(part: Part, ice: Ice, footprint: Footprint) -> Bool {
   2 * ice_on(part, ice, footprint) <= footprint.cells_of(part).size

@@ -1,3 +1,4 @@
+// What the player reads off the ice: the salt, the reach of her tongue and the last holds.
 import browser
 import math { tau }
 import ../rules/grid { Cell, cell_count }
@@ -25,6 +26,16 @@ pub fn draw_salt(pen: Pen, ice: Ice) {
   stroke_path(pen, crystals, 2.0, "rgb(40 60 120 / 0.6)")
   pen.fill_style = "#fff"
   pen.fill(crystals)
+}
+
+// The last scraps of ice on a sleeper are easy to miss, so this rings them.
+pub fn draw_last_holds(pen: Pen, holds: [Cell], seconds: F64) {
+  if holds.size > 24 { return }
+  for cell in holds {
+    ring = Path2D()
+    ring.arc(middle_of(cell).x, middle_of(cell).y, 4.5 + (4.0 * seconds).sin(), 0, tau)
+    stroke_path(pen, ring, 2.0, "#ffe45c")
+  }
 }
 
 // Shows where her tongue will start, and how far its first lick can go.

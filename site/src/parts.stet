@@ -1,0 +1,40 @@
+// How each part of the sleeper is coming along.
+import icons { Icon }
+import ./game
+import ./rules/build { Part, largest }
+import ./rules/footprint { Footprint }
+import ./rules/hold { ice_on, percent_clear }
+
+pub view Parts() {
+  live sleeper = game.shot.sleeper
+  live footprint = Footprint(@sleeper)
+
+  fn note_on(part: Part) -> Text {
+    if @sleeper.is_uncovered(part) {
+      growth = @sleeper.next_growth(part)
+      return if growth == 0 { "full grown" } else { "+{growth} next" }
+    }
+
+    clear = percent_clear(part, game.shot.ice, @footprint)
+    if clear == 0 { "frozen" } else { "{clear}% clear" }
+  }
+
+  <ul aria-label="The sleeper's parts">
+    for part in Part.all {
+      size = @sleeper.build.size_of(part)
+      <li id="part-{part.name}" class.warm={@sleeper.is_uncovered(part)}>
+        <span>{part.title}</span>
+        <span class="gauge" aria-hidden="true">
+          <span class="fill" style.width="{size * 100 / largest}%"></span>
+        </span>
+        <span class="size">"{size}%"</span>
+        <small>{note_on(part)}</small>
+        if ice_on(part, game.shot.ice, @footprint) > 0 {
+          <span class="held" role="img" aria-label="touches ice">
+            <Icon name={icons.snowflake}/>
+          </span>
+        }
+      </li>
+    }
+  </ul>
+}

@@ -1,0 +1,32 @@
+import test_tabs { css, wait }
+import ./helpers { on_the_ears, open_game, pass_night, salt, text_of }
+
+with test_tabs
+
+test "the list follows the ears from frozen to full grown, and the tail that shares their warmth" {
+  tab = open_game()
+  expect tab.texts(css("li small")) == List.filled(9, "frozen")
+  salt(tab, on_the_ears)
+  pass_night(tab)
+  expect text_of(tab, "#part-ears :is(.size, small)") == "160% | +60 next"
+
+  salt(tab, [(35, 17), (35, 17), (34, 18), (34, 18), (33, 19)])
+  pass_night(tab)
+  expect text_of(tab, ".size") == "190% | 100% | 100% | 100% | 100% | 100% | 100% | 100% | 130%"
+  expect text_of(tab, ".warm small") == "+30 next | +30 next"
+  for _ in 0..4 { pass_night(tab) }
+  expect text_of(tab, ".warm :is(.size, small)") == "300% | full grown | 250% | +30 next"
+  expect text_of(tab, "#hour") == "Evening 7"
+}
+
+test "the page doesn't give away the morning while it's still night" {
+  tab = open_game()
+  salt(tab, on_the_ears)
+  tab.click("Call the cow")
+  expect text_of(tab, "#hour") == "Night 1"
+  expect text_of(tab, "#part-ears :is(.size, small)") == "100% | frozen"
+  expect test_tabs.becomes_true(8s, () => tab.is_visible("Her breath grows the ears to 160%."))
+  expect text_of(tab, "#hour") == "Morning 2"
+  wait(2s)
+  expect text_of(tab, "#hour") == "Evening 2"
+}
