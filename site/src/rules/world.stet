@@ -1,0 +1,79 @@
+// The herd in the pasture, and the sleeper that's in the ice now.
+import random
+import ./build { Build, Part }
+import ./dig { Dig }
+import ./grid { Cell }
+import ./night { Night }
+
+// The two lists' lengths have no common factor, so every pairing is used before any name repeats.
+const name_starts: List<Text> = [
+  "Aud", "Brim", "Hul", "Sno", "Yl", "Fen", "Mos", "Tind", "Orm", "Kel", "Run", "Vid", "Esk",
+]
+
+const name_ends: List<Text> = ["la", "ri", "ka", "mo", "ve", "nir", "sa", "bi", "dun", "ja", "lo"]
+
+// All that's known about a creature before it's born.
+pub data Kin { name: Text, hue: Int, generation: Int = 1, parent: Text? = none }
+pub data Creature { kin: Kin, build: Build }
+
+pub type World { pub readonly herd: List<Creature>, pub readonly kin: Kin, pub readonly dig: Dig }
+
+pub fn World.new() -> World {
+  World { herd: [], kin: Kin { name: name_for(0), hue: 24 }, dig: Dig(Build.ordinary(), 1) }
+}
+
+fn name_for(number: Size) -> Text {
+  name_starts[number % name_starts.size] + name_ends[number % name_ends.size]
+}
+
+pub fn World.sprinkle(edit self, cell: Cell) { @dig.sprinkle(cell) }
+
+pub fn World.take_back_pinch(edit self) { @dig.take_back_pinch() }
+
+// No night passes once the sleeper has left.
+pub fn World.pass_night(edit self) -> Night? {
+  claim (result is none) == old @dig.is_free()
+
+  // The sleeper joins the herd just when it comes free, once, and at the size that it has grown to.
+  claim if @dig.is_free() and not old @dig.is_free() {
+    @herd == old @herd + [Creature { kin: @kin, build: @dig.sleeper.build }]
+  } else {
+    @herd == old @herd
+  }
+
+  if @dig.is_free() { return none }
+  night = @dig.pass_night()
+  if @dig.is_free() {
+    @herd.push(Creature { kin: @kin, build: @dig.sleeper.build })
+  }
+
+  night
+}
+
+// Turns to the frozen young of the creature that's at `number` in the herd.
+pub fn World.turn_to_young(edit self, number: Int, seed: Int) {
+  claim @herd == old @herd
+  claim if @herd.get(number) is some(parent) { @dig.sleeper.build == parent.build }
+
+  parent = @herd.get(number) else return
+  @kin = Kin {
+    name: name_for(@herd.size),
+    hue: (parent.kin.hue + seed.floor_mod(41) - 20).floor_mod(360),
+    generation: parent.kin.generation + 1,
+    parent: parent.kin.name,
+  }
+
+  @dig = Dig(parent.build, seed)
+}
+
+// Turns to a stranger from the glacier, whose parts are all within a tenth of ordinary.
+pub fn World.turn_to_stranger(edit self, seed: Int) {
+  claim @herd == old @herd
+
+  var dice = random.new(seed)
+  sizes = Part.all.map(_ => 90 + 10 * dice.below(3))
+
+  // A blue coat wouldn't show through the ice.
+  @kin = Kin { name: name_for(@herd.size), hue: (265 + dice.below(150)) % 360 }
+  @dig = Dig(Build(part => sizes[Int(part)]), seed)
+}
