@@ -1,11 +1,14 @@
 // The state of the game, and all that the player can do to it.
-import ./rules/build { Build }
-import ./rules/dig { Dig }
+import storage
 import ./rules/grid { Cell }
+import ./rules/world { World }
 import ./shots { Shot, shots_of }
 
-pub var dig = Dig(Build.ordinary(), 1)
+live saved = storage.slot("world", World(), on.outside_change: skip_ahead())
 var playing: Shot? = none
+
+pub live world = @saved.value
+pub live dig = @world.dig
 
 // While a night is being shown, `dig` is already at its end. So whatever is drawn comes from this.
 pub live shot = @playing else Shot.at_rest(@dig, @dig.is_free())
@@ -13,11 +16,11 @@ pub live is_playing = @playing is not none
 pub live is_evening = @shot.beat == :evening
 
 pub fn sprinkle(cell: Cell) {
-  if @is_evening { @dig.sprinkle(cell) }
+  if @is_evening { @saved.change(it => it.sprinkle(cell)) }
 }
 
 pub fn take_back_pinch() {
-  if @is_evening { @dig.take_back_pinch() }
+  if @is_evening { @saved.change(it => it.take_back_pinch()) }
 }
 
 pub action call_the_cow() {
@@ -25,7 +28,7 @@ pub action call_the_cow() {
 
   if not @is_evening { return }
   sleeper = copy @dig.sleeper
-  night = @dig.pass_night()
+  night = @saved.change(it => it.pass_night()) else return
   for next in shots_of(sleeper, night, @dig) {
     @playing = next
     await sleep(next.duration)

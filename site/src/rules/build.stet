@@ -1,4 +1,5 @@
 // The parts that every creature has, and how large they are.
+import json { Json }
 
 pub table Part | title: Str {
   ears         | "Ears"
@@ -21,6 +22,8 @@ pub type Percent = Int where 50 <= it <= largest
 // A creature's proportions.
 pub type Build { sizes: List<Percent> }
   claim @sizes.size == part_count
+
+pub Build is Json
 
 pub fn Build.new(size_of: pure fn(Part) -> Percent) -> Build {
   claim every part: Part { result.size_of(part) == size_of(part) }

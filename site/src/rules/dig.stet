@@ -1,4 +1,5 @@
 // The freeing of one sleeper: salt in the evening, licking at night, and growth in the morning.
+import json { Json }
 import ./block { freeze }
 import ./build { Build, Part }
 import ./footprint { Footprint }
@@ -22,6 +23,8 @@ pub type Dig {
   pub readonly pinches: List<Cell>,
 }
   claim @pinches.size <= pinches_in_an_evening
+
+pub Dig is Json
 
 pub fn Dig.new(born: Build, seed: Int) -> Dig {
   claim result.sleeper.build == born

@@ -1,4 +1,5 @@
 // The block of ice, and the salt that lies on it.
+import json { Json }
 import ./grid { Cell, cell_count }
 
 pub const max_thickness = 250
@@ -10,6 +11,8 @@ pub type Ice { thickness: List<Thickness>, salt: List<Grains> }
   claim @thickness.size == cell_count and @salt.size == cell_count
   // Salt never hangs in the air.
   claim every cell in 0..cell_count { @thickness[cell] > 0 or @salt[cell] == 0 }
+
+pub Ice is Json
 
 pub fn Ice.new(thickness_at: pure fn(Cell) -> Thickness) -> Ice {
   claim every cell: Cell { result.thickness_at(cell) == thickness_at(cell) }

@@ -1,4 +1,5 @@
 // The creature in the ice, and how it grows from day to day.
+import json { Json }
 import ./build { Build, Part, Percent, largest, part_count }
 
 // The cow's breath is worth this many points of growth each morning. The uncovered parts share it.
@@ -24,6 +25,8 @@ pub type Sleeper {
   claim every part in Part.all {
     @born.size_of(part) <= @build.size_of(part) <= full_size(@born, part)
   }
+
+pub Sleeper is Json
 
 pub fn full_size(born: Build, part: Part) -> Percent {
   min(born.size_of(part) + most_growth_in_a_life, largest)

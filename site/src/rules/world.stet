@@ -1,4 +1,5 @@
 // The herd in the pasture, and the sleeper that's in the ice now.
+import json { Json }
 import random
 import ./build { Build, Part }
 import ./dig { Dig }
@@ -17,6 +18,10 @@ pub data Kin { name: Text, hue: Int, generation: Int = 1, parent: Text? = none }
 pub data Creature { kin: Kin, build: Build }
 
 pub type World { pub readonly herd: List<Creature>, pub readonly kin: Kin, pub readonly dig: Dig }
+
+pub Kin is Json
+pub Creature is Json
+pub World is Json
 
 pub fn World.new() -> World {
   World { herd: [], kin: Kin { name: name_for(0), hue: 24 }, dig: Dig(Build.ordinary(), 1) }

@@ -1,0 +1,36 @@
+import test_tabs { wait }
+import ./helpers { on_the_ears, open_game, salt, text_of }
+
+with test_tabs
+
+test "salt outlasts a reload, and a reload in the night neither loses it nor repeats it" {
+  tab = open_game()
+  salt(tab, on_the_ears)
+  tab.reload()
+  expect text_of(tab, "#salt-left") == "11 pinches"
+  tab.click("Call the cow")
+  tab.reload()
+  expect text_of(tab, "#hour, #salt-left, #part-ears .size") == "Evening 2 | 16 pinches | 160%"
+}
+
+test "two tabs share one evening's salt, and one stops its replay when the other moves on" {
+  (first, second) = (open_game(), open_game())
+  salt(first, [(45, 10)])
+  salt(second, [(45, 20)])
+  expect text_of(first, "#salt-left") == "14 pinches"
+
+  first.click("Call the cow")
+  expect text_of(first, "#hour") == "Night 1" and text_of(second, "#hour") == "Evening 2"
+  salt(second, [(45, 30)])
+  wait(1s)
+  expect text_of(first, "#hour, #salt-left") == "Evening 2 | 15 pinches"
+}
+
+test "a save in which a frozen part has grown is refused, and the world starts afresh" {
+  tab = open_game()
+  salt(tab, [(45, 10)])
+  text = tab.stored(:local, "world") else panic("nothing was saved")
+  tab.store(:local, "world", text.replace(`"build":{"sizes":[100`, `"build":{"sizes":[200`))
+  tab.reload()
+  expect text_of(tab, "#salt-left, #part-ears .size") == "16 pinches | 100%"
+}
