@@ -34,3 +34,38 @@ aside p { margin: 0; color: #c3c9e8; line-height: 1.4; }
 
 /* The buttons below stay put as the words change. */
 #narration { min-height: 4.2em; }
+
+.choices { display: grid; gap: 6px; }
+
+.heading { display: flex; align-items: baseline; justify-content: space-between; gap: 8px; }
+
+aside footer { display: flex; justify-content: space-between; margin: auto -8px 0; }
+
+dialog { background: #1a1f45; }
+
+/* A dialog full of cards. */
+dialog.gallery { width: 50rem; max-width: calc(100vw - 2rem); }
+
+.gallery header { display: flex; align-items: center; justify-content: space-between; }
+
+.gallery ul {
+  display: grid;
+  grid-template-columns: repeat(auto-fill, minmax(10.5rem, 1fr));
+  gap: 12px;
+  margin: 14px 0;
+  padding: 0;
+}
+
+.gallery li {
+  display: flex;
+  flex-direction: column;
+  gap: 4px;
+  margin: 0;
+  padding: 12px;
+  border-radius: 12px;
+  background: #ffffff12;
+}
+
+.gallery li p { flex: 1; margin: 0 0 6px; }
+
+.gallery canvas { width: 100%; height: auto; }

@@ -1,10 +1,15 @@
+import icons { Icon }
+import widgets/dialog
 import ./controls { Controls }
 import ./game
+import ./herd { Pasture, WhoIsNext }
 import ./parts { Parts }
 import ./stage { Stage }
-import ./story { hour_of, narration_of }
+import ./story { descent_of, hour_of, narration_of }
 
 view Page() {
+  var shows_pasture = false
+
   <main class="dark">
     <div class="scene"><Stage/></div>
     <aside>
@@ -12,9 +17,22 @@ view Page() {
       <section>
         <h2 id="hour">{hour_of(game.shot)}</h2>
         <p id="narration" role="status">{narration_of(game.shot)}</p>
-        <Controls/>
+        if game.shot.beat == :gone { <WhoIsNext/> } else { <Controls/> }
       </section>
-      <section><Parts/></section>
+      <section>
+        <div class="heading" id="sleeper">
+          <h2>{game.world.kin.name}</h2>
+          <small>{descent_of(game.world.kin)}</small>
+        </div>
+        <Parts/>
+      </section>
+      <footer>
+        <button class="ghost" on.click={@shows_pasture = true}>
+          <Icon name={icons.paw_print}/>"Pasture ({game.herd.size})"
+        </button>
+      </footer>
     </aside>
+    if @shows_pasture { <Pasture on.close={@shows_pasture = false}/> }
+    <dialog.ConfirmDialog/>
   </main>
 }

@@ -1,14 +1,11 @@
 import test_tabs { TestColor, css, wait }
 import ./helpers {
-  color_of, on_the_ears, open_game, pass_night, point_to, salt, text_of, x_of, y_of,
+  coat, color_of, on_the_ears, open_game, pass_night, point_to, salt, text_of, x_of, y_of,
 }
 
 with test_tabs
 
 const white = TestColor { r: 255, g: 255, b: 255, a: 255 }
-
-// The first sleeper's coat is hsl(24 72% 60%).
-const coat = TestColor { r: 226, g: 138, b: 80, a: 255 }
 
 test "the first screen shows a warm-colored sleeper in blue ice" {
   tab = open_game()

@@ -9,11 +9,21 @@ var playing: Shot? = none
 
 pub live world = @saved.value
 pub live dig = @world.dig
+live is_free = @dig.is_free()
 
 // While a night is being shown, `dig` is already at its end. So whatever is drawn comes from this.
-pub live shot = @playing else Shot.at_rest(@dig, @dig.is_free())
+pub live shot = @playing else Shot.at_rest(@dig, @is_free)
 pub live is_playing = @playing is not none
 pub live is_evening = @shot.beat == :evening
+
+pub live has_begun = not @shot.is_free() and (@dig.sleeper.day > 1 or not @dig.pinches.is_empty())
+
+// This leaves out a creature that's free already, but hasn't yet been seen to leave the ice.
+pub live herd = if @shot.is_night() and @is_free {
+  @world.herd[..max(@world.herd.size - 1, 0)]
+} else {
+  @world.herd[..]
+}
 
 pub fn sprinkle(cell: Cell) {
   if @is_evening { @saved.change(it => it.sprinkle(cell)) }
@@ -35,6 +45,15 @@ pub action call_the_cow() {
   }
 
   @playing = none
+}
+
+// Turns to the young of the herd's creature at `parent`, or else to a stranger.
+pub fn turn_to(parent: Int?) {
+  skip_ahead()
+  seed = Random.below(1_000_000)
+  @saved.change(it => {
+    if parent is some(number) { it.turn_to_young(number, seed) } else { it.turn_to_stranger(seed) }
+  })
 }
 
 pub fn skip_ahead() {

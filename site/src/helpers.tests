@@ -1,4 +1,10 @@
+import json
 import test_tabs { BrowserTab, TestColor, css, open_blank_tab, wait }
+import ./rules/helpers { at, saw_line }
+import ./rules/world { World }
+
+// The first sleeper's coat is hsl(24 72% 60%).
+pub const coat = TestColor { r: 226, g: 138, b: 80, a: 255 }
 
 // At this size, the canvas has one pixel for each unit of the scene.
 pub fn open_game() -> BrowserTab {
@@ -40,3 +46,21 @@ pub fn text_of(tab: BrowserTab, selector: Str) -> Text { tab.texts(css(selector)
 
 // These uncover the first sleeper's ears, and nothing else.
 pub const on_the_ears = [(19, 7), (21, 7), (21, 9), (19, 9), (20, 8)]
+
+// Opens the page on the evening before the first sleeper comes free, with the salt already laid.
+// Its ears are at 300%, and the rest of it is ordinary.
+pub fn open_last_evening() -> BrowserTab {
+  var world = World()
+  for (column, row) in on_the_ears { world.sprinkle(at(column, row)) }
+  for _ in 0..4 { _ = world.pass_night() }
+  loop {
+    for cell in saw_line(world.dig.ice) { world.sprinkle(cell) }
+    evening = json.encode(world)
+    _ = world.pass_night()
+    if world.dig.is_free() {
+      tab = open_game()
+      tab.store(:local, "world", evening)
+      return tab
+    }
+  }
+}

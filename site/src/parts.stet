@@ -10,6 +10,7 @@ pub view Parts() {
   live footprint = Footprint(@sleeper)
 
   fn note_on(part: Part) -> Text {
+    if game.shot.is_free() { return "free" }
     if @sleeper.is_uncovered(part) {
       growth = @sleeper.next_growth(part)
       return if growth == 0 { "full grown" } else { "+{growth} next" }

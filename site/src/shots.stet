@@ -25,6 +25,8 @@ pub fn Shot.at_rest(dig: Dig, is_free: Bool) -> Shot {
 
 pub fn Shot.is_night(self) -> Bool { @beat is :reaching | :lapping(_, _) }
 
+pub fn Shot.is_free(self) -> Bool { @beat is :leaving | :gone }
+
 // `sleeper` is as it was at dusk, and `after` is how the night turned out.
 pub fn shots_of(sleeper: Sleeper, night: Night, after: Dig) -> List<Shot> {
   var shots = List<Shot>()

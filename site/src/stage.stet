@@ -57,7 +57,7 @@ fn animate(canvas: HTMLCanvasElement) {
   var scene = Scene(game.shot)
   var last_frame = await Window.next_frame()
   loop {
-    scene.draw(pen, fit(canvas, pen))
+    scene.draw(pen, fit(canvas, pen), game.world.kin.hue, game.herd)
     now = await Window.next_frame()
     scene.cut_to(game.shot)
 

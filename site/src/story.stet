@@ -1,6 +1,7 @@
-// What the page says about each shot.
+// What the page says about each shot, and each creature.
 import ./rules/build { Build, Part }
 import ./rules/sleeper { Sleeper }
+import ./rules/world { Kin }
 import ./shots { Shot }
 
 pub fn hour_of(shot: Shot) -> Text {
@@ -43,6 +44,22 @@ fn growth_between(from: Build, to: Build) -> Text {
 
   listed(grown.map(part => "the {part.name} to {to.size_of(part)}%"))
 }
+
+pub fn descent_of(kin: Kin) -> Text {
+  parent = kin.parent else return "Born of the glacier"
+  "Young of {parent}, generation {kin.generation}"
+}
+
+// The three largest parts, of those that are large enough to notice.
+pub fn features_of(build: Build) -> Text {
+  large =
+    Part.all.filter(part => build.size_of(part) >= 130).sorted_by(part => -build.size_of(part))
+  if large.is_empty() { return "Ordinary all over" }
+  large[..min(large.size, 3)].map(part => "{part.title} {build.size_of(part)}%").join(", ")
+}
+
+expect features_of(Build.ordinary()) == "Ordinary all over"
+expect features_of(Build(part => 100 + 10 * Int(part))) == "Tail 180%, Legs 170%, Belly 160%"
 
 pub fn listed(phrases: [Text]) -> Text {
   if phrases.size < 2 { return phrases.join("") }

@@ -5,6 +5,7 @@ import ../rules/build { Build, Part, largest }
 import ../rules/footprint { Bed, Footprint, bed_for }
 import ../rules/grid { Cell, cells_where }
 import ../rules/point { Point, heading, middle_of }
+import ../rules/world { Creature }
 import ../shots { Shot }
 import ./camera { Camera }
 import ./cow { Cow }
@@ -12,6 +13,7 @@ import ./creature { draw_creature }
 import ./effects { Effect, draw_breath, effect_seconds }
 import ./ice_picture { IcePicture }
 import ./land
+import ./pasture { draw_herd, draw_newborn }
 import ./pen { Pen, placed }
 import ./marks { draw_last_holds, draw_reach, draw_salt }
 import ./sky { Light, draw_sky }
@@ -81,22 +83,33 @@ fn Scene.progress(self) -> F64 {
   min(1000.0 * (@seconds - @shot_began) / F64(max(@shot.duration.ms(), 1)), 1.0)
 }
 
-pub fn Scene.draw(self, pen: Pen, camera: Camera) {
+// `hue` is the color of the sleeper's coat.
+pub fn Scene.draw(self, pen: Pen, camera: Camera, hue: Int, herd: [Creature]) {
   draw_sky(pen, camera, @light, @seconds)
   land.draw_mountains(pen, camera)
   @cow.draw_body(pen, @seconds)
   @ice.draw_back(pen)
-  @draw_sleeper(pen)
+  if not @shot.is_free() { @draw_sleeper(pen, hue) }
   @ice.draw_front(pen)
   land.draw_glacier(pen)
   land.draw_ground(pen, camera)
   draw_last_holds(pen, @holds, @seconds)
   draw_salt(pen, @shot.ice)
   if @shot.beat == :evening { draw_reach(pen, @shot.tongue, @seconds) }
+  @draw_pasture(pen, camera, herd)
   for effect in @effects { effect.draw(pen, @seconds) }
   @cow.draw_head(pen, @seconds, @tip_of_tongue())
   if @shot.beat is :dawn | :growing(_) {
     draw_breath(pen, @cow.mouth(@seconds), @bed.origin, @light.morning, @seconds)
+  }
+}
+
+fn Scene.draw_pasture(self, pen: Pen, camera: Camera, herd: [Creature]) {
+  if @shot.beat == :leaving and not herd.is_empty() {
+    draw_herd(pen, camera, herd[..herd.size - 1], @seconds)
+    draw_newborn(pen, camera, herd, @bed, @progress(), @seconds)
+  } else {
+    draw_herd(pen, camera, herd, @seconds)
   }
 }
 
@@ -105,10 +118,10 @@ fn Scene.tip_of_tongue(self) -> Point? {
   @cow.mouth(@seconds).mix(@cow.gaze + heading(-1100.0 * @seconds) * 7.0, @cow.lean)
 }
 
-fn Scene.draw_sleeper(self, pen: Pen) {
+fn Scene.draw_sleeper(self, pen: Pen, hue: Int) {
   figure = figure_of(@shown_build(), frozen_pose)
   placed(pen, @bed.origin, @bed.scale, () => {
-    draw_creature(pen, figure, 24, @shot.sleeper.is_uncovered(:head))
+    draw_creature(pen, figure, hue, @shot.sleeper.is_uncovered(:head))
   })
 }
 

@@ -1,22 +1,15 @@
-import ./grid { cells_where, column_of }
-import ./helpers { at }
-
-// Salts one column from top to bottom, night after night.
-pub fn saw_free(edit world: World) {
-  for _ in 0..8 {
-    left = cells_where(cell => column_of(cell) == 50 and world.dig.ice.covers(cell))
-    if left.is_empty() { return }
-    for pinch in 0..16 { world.sprinkle(left[(2 * pinch + 1) * left.size / 32]) }
-    _ = world.pass_night()
-  }
-}
+import ./helpers { at, saw_line }
 
 test "a creature joins the herd once, and its young start with its ears" {
   var world = World()
   for _ in 0..5 { world.sprinkle(at(19, 8)) }
   for _ in 0..4 { _ = world.pass_night() }
   expect world.herd.is_empty()
-  saw_free(edit world)
+  while not world.dig.is_free() {
+    for cell in saw_line(world.dig.ice) { world.sprinkle(cell) }
+    _ = world.pass_night()
+  }
+
   expect world.pass_night() is none
   long_eared = Build(part => if part == :ears { 300 } else { 100 })
   expect world.herd == [Creature { kin: Kin { name: "Audla", hue: 24 }, build: long_eared }]

@@ -1,0 +1,53 @@
+import test_tabs { BrowserTab, css, wait }
+import ./helpers { coat, color_of, open_game, open_last_evening, pass_night, salt, text_of }
+
+with test_tabs
+
+fn has_coat_in_pasture(tab: BrowserTab) -> Bool {
+  wait(300ms)
+  List.filled_by(43, at => 25.0 * F64(at)).any(x => tab.color_at(css("#stage"), x, 848.0) == coat)
+}
+
+test "a freed creature leaves the ice for the pasture, once it's seen to come free" {
+  set_time_limit(120s)
+  tab = open_last_evening()
+  tab.click("Call the cow")
+  expect tab.is_visible("Pasture (0)") and not has_coat_in_pasture(tab)
+  expect tab.count(css(".held")) == 9
+  tab.click("Skip")
+  expect tab.is_visible("Pasture (1)") and has_coat_in_pasture(tab)
+  expect text_of(tab, "#hour") == "Free after 7 nights" and tab.count(css(".held")) == 0
+  expect color_of(tab, 24, 20) != coat
+
+  tab.click("Pasture (1)")
+  expect text_of(tab, "dialog li :is(h3, small, p)") == "Audla | Born of the glacier | Ears 300%"
+}
+
+test "its young start with its ears, frozen" {
+  tab = open_last_evening()
+  pass_night(tab)
+  tab.click("Thaw Audla’s young")
+  expect text_of(tab, "#hour, #sleeper > *") == "Evening 1 | Brimri | Young of Audla, generation 2"
+  expect text_of(tab, "#part-ears :is(.size, small)") == "300% | frozen"
+}
+
+test "a dig that has begun is only given up after a question" {
+  tab = open_last_evening()
+  pass_night(tab)
+  tab.click("Thaw a stranger")
+  salt(tab, [(45, 20)])
+  tab.click("Pasture (1)")
+  tab.click("Thaw its young: Audla")
+  tab.click("Cancel")
+  expect text_of(tab, "#salt-left, #sleeper small") == "15 pinches | Born of the glacier"
+  tab.click("Thaw its young: Audla")
+  tab.click("Leave it")
+  expect text_of(tab, "#salt-left, #part-ears .size") == "16 pinches | 300%"
+  expect tab.count(css("dialog")) == 0
+}
+
+test "an empty pasture says how to fill it" {
+  tab = open_game()
+  tab.click("Pasture (0)")
+  expect tab.is_visible("Nobody grazes here yet. Free Audla from the ice to begin the herd.")
+}
