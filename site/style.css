@@ -28,12 +28,16 @@ aside section { display: grid; gap: 9px; padding-top: 14px; border-top: 1px soli
 
 h1 { font-size: 1.65rem; color: #fdeccd; }
 
-h2 { font-size: 1.2rem; color: #fdeccd; }
+h2 { font: 700 1.3rem var(--font-heading); color: #fdeccd; }
 
 aside p { margin: 0; color: #c3c9e8; line-height: 1.4; }
 
 /* The buttons below stay put as the words change. */
 #narration { min-height: 4.2em; }
+
+button:not(.primary, .danger, .ghost) { background: #ffffff1a; }
+
+button:not(.primary, .danger):enabled:hover { background: #ffffff2b; }
 
 .choices { display: grid; gap: 6px; }
 

@@ -4,11 +4,14 @@ import ./controls { Controls }
 import ./game
 import ./herd { Pasture, WhoIsNext }
 import ./parts { Parts }
+import ./rules/wishes { Wish }
 import ./stage { Stage }
 import ./story { descent_of, hour_of, narration_of }
+import ./wishing { Aim, Wishes }
 
 view Page() {
   var shows_pasture = false
+  var shows_wishes = false
 
   <main class="dark">
     <div class="scene"><Stage/></div>
@@ -26,13 +29,18 @@ view Page() {
         </div>
         <Parts/>
       </section>
+      <section><Aim/></section>
       <footer>
         <button class="ghost" on.click={@shows_pasture = true}>
           <Icon name={icons.paw_print}/>"Pasture ({game.herd.size})"
         </button>
+        <button class="ghost" on.click={@shows_wishes = true}>
+          <Icon name={icons.sparkles}/>"Wishes ({wishing.granted.size}/{Wish.all.size})"
+        </button>
       </footer>
     </aside>
     if @shows_pasture { <Pasture on.close={@shows_pasture = false}/> }
+    if @shows_wishes { <Wishes on.close={@shows_wishes = false}/> }
     <dialog.ConfirmDialog/>
   </main>
 }

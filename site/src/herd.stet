@@ -1,15 +1,8 @@
 // The creatures that have walked free, and the choice of who's next.
-import browser
 import widgets/dialog
 import ./game
-import ./paint/creature { draw_creature }
-import ./paint/pen { placed }
-import ./rules/anatomy { Pose, figure_of }
-import ./rules/point { xy }
-import ./rules/world { Creature }
+import ./portrait { Portrait }
 import ./story { descent_of, features_of }
-
-const portrait_size = xy(400.0, 300.0)
 
 pub view WhoIsNext() {
   <div class="choices">
@@ -46,13 +39,7 @@ pub view Pasture(on.close) {
     <ul>
       for number, creature in game.herd key number {
         <li>
-          <canvas
-            width="400"
-            height="300"
-            role="img"
-            aria-label={creature.kin.name}
-            on.mount={draw_portrait(element, creature)}
-          ></canvas>
+          <Portrait build={creature.build} hue={creature.kin.hue}/>
           <h3>{creature.kin.name}</h3>
           <small>{descent_of(creature.kin)}</small>
           <p>{features_of(creature.build)}</p>
@@ -64,17 +51,4 @@ pub view Pasture(on.close) {
     </ul>
     <button on.click={await choose(none)}>"Find a stranger in the glacier"</button>
   </dialog.Dialog>
-}
-
-fn draw_portrait(canvas: HTMLCanvasElement, creature: Creature) {
-  pen = canvas.get_context("2d") else return
-  figure = figure_of(creature.build, Pose { stride: 9.0 })
-  bounds = figure.bounds()
-  fit = (portrait_size * 0.94).over(bounds.high - bounds.low)
-  scale = min(fit.x, fit.y)
-  pen.line_cap = :round
-  pen.line_join = :round
-  placed(pen, (portrait_size - (bounds.low + bounds.high) * scale) / 2.0, scale, () => {
-    draw_creature(pen, figure, creature.kin.hue, true)
-  })
 }

@@ -21,3 +21,5 @@ li.warm { --tint: #f6b35e; }
 small { color: var(--tint); }
 
 .held { display: grid; color: #8cc6ea; font-size: 12px; }
+
+.goal { position: absolute; top: -3px; width: 2px; height: 12px; background: #fff; }

@@ -4,6 +4,7 @@ import ./game
 import ./rules/build { Part, largest }
 import ./rules/footprint { Footprint }
 import ./rules/hold { ice_on, percent_clear }
+import ./wishing
 
 pub view Parts() {
   live sleeper = game.shot.sleeper
@@ -27,6 +28,9 @@ pub view Parts() {
         <span>{part.title}</span>
         <span class="gauge" aria-hidden="true">
           <span class="fill" style.width="{size * 100 / largest}%"></span>
+          if wishing.aim?.needs().first_where(need => need.part == part) is some(goal) {
+            <span class="goal" style.left="{goal.size * 100 / largest}%"></span>
+          }
         </span>
         <span class="size">"{size}%"</span>
         <small>{note_on(part)}</small>

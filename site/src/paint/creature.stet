@@ -2,7 +2,7 @@
 import browser
 import math { pi }
 import ../rules/anatomy { Disc, Figure, Limb, Tone }
-import ../rules/point { xy }
+import ../rules/point { Point, xy }
 import ./pen { Pen, fill_disc, fill_oval, placed, scatter, stroke_path, stroke_shape }
 
 fn color_of(tone: Tone, hue: Int) -> Text {
@@ -83,4 +83,14 @@ fn draw_face(pen: Pen, ink: Str, is_awake: Bool) {
   } else {
     stroke_shape(pen, "M-24 -5Q-14 5 -4 -5", 3.5, ink)
   }
+}
+
+// Draws a creature as large as will fit in a box.
+pub fn draw_fitted(pen: Pen, figure: Figure, hue: Int, is_awake: Bool, middle: Point, room: Point) {
+  bounds = figure.bounds()
+  fit = room.over(bounds.high - bounds.low)
+  scale = min(fit.x, fit.y)
+  placed(pen, middle - (bounds.low + bounds.high) * (scale / 2.0), scale, () => {
+    draw_creature(pen, figure, hue, is_awake)
+  })
 }

@@ -1,0 +1,24 @@
+import browser
+import ./paint/creature { draw_fitted }
+import ./rules/anatomy { Pose, figure_of }
+import ./rules/build { Build }
+import ./rules/point { xy }
+
+const size = xy(400.0, 300.0)
+
+// It's painted once, so give it a new key to show another creature.
+pub view Portrait(build: Build, hue: Int) {
+  <canvas
+    width="400"
+    height="300"
+    aria-hidden="true"
+    on.mount={paint(element, build, hue)}
+  ></canvas>
+}
+
+fn paint(canvas: HTMLCanvasElement, build: Build, hue: Int) {
+  pen = canvas.get_context("2d") else return
+  pen.line_cap = :round
+  pen.line_join = :round
+  draw_fitted(pen, figure_of(build, Pose { stride: 9.0 }), hue, true, size / 2.0, size * 0.94)
+}

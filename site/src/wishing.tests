@@ -1,0 +1,26 @@
+import test_tabs { css }
+import ./helpers { open_game, open_last_evening, pass_night, text_of }
+
+with test_tabs
+
+test "long ears grant the first wish once they walk free, and the next wish takes its place" {
+  tab = open_last_evening()
+  expect text_of(tab, ".needs .success") == "Ears ≥ 220%" and tab.is_visible("Wishes (0/8)")
+  pass_night(tab)
+  expect text_of(tab, ".news") == "The first hare! Audla listens so hard that the moon comes out."
+  tab.click("Thaw Audla’s young")
+  expect text_of(tab, ".needs .badge") == "Tail ≥ 250% | Legs ≤ 130%"
+  expect text_of(tab, ".needs .success") == "Legs ≤ 130%"
+  tab.click("Wishes (1/8)")
+  expect text_of(tab, "#wish-hare p") == "Audla listens so hard that the moon comes out."
+}
+
+test "a chosen aim is marked on the gauges, and outlasts a reload" {
+  tab = open_game()
+  tab.click("Wishes (0/8)")
+  tab.click("Aim for owl")
+  tab.reload()
+  expect text_of(tab, ".needs .badge") == "Head ≥ 250% | Wings ≥ 220% | Snout ≤ 130%"
+  expect tab.count(css(".goal")) == 3
+  expect tab.attribute(css("#part-head .goal"), "style") == "left: 50%;"
+}
