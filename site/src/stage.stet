@@ -6,6 +6,7 @@ import ./paint/pen { Pen }
 import ./paint/scene { Scene }
 import ./rules/grid { Cell, distance_squared }
 import ./rules/point { cell_under, xy }
+import ./wishing
 
 // A drag leaves a pinch each time that it has gone this many cells.
 const pinch_spacing = 2
@@ -57,7 +58,7 @@ fn animate(canvas: HTMLCanvasElement) {
   var scene = Scene(game.shot)
   var last_frame = await Window.next_frame()
   loop {
-    scene.draw(pen, fit(canvas, pen), game.world.kin.hue, game.herd)
+    scene.draw(pen, fit(canvas, pen), game.world.kin.hue, game.herd, wishing.granted)
     now = await Window.next_frame()
     scene.cut_to(game.shot)
 

@@ -1,5 +1,5 @@
 import test_tabs { css }
-import ./helpers { open_game, open_last_evening, pass_night, text_of }
+import ./helpers { color_of, open_game, open_last_evening, pass_night, text_of }
 
 with test_tabs
 
@@ -23,4 +23,13 @@ test "a chosen aim is marked on the gauges, and outlasts a reload" {
   expect text_of(tab, ".needs .badge") == "Head ≥ 250% | Wings ≥ 220% | Snout ≤ 130%"
   expect tab.count(css(".goal")) == 3
   expect tab.attribute(css("#part-head .goal"), "style") == "left: 50%;"
+}
+
+test "the hare leaves a moon in the sky, and its young in the glacier" {
+  tab = open_last_evening()
+  (sky, glacier) = (color_of(tab, 45, -16), color_of(tab, 58, 29))
+  expect sky.r < 100 and glacier.b > glacier.r
+  pass_night(tab)
+  (moon, young) = (color_of(tab, 45, -16), color_of(tab, 58, 29))
+  expect moon.r > 200 and young.r > young.b
 }

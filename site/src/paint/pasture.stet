@@ -5,7 +5,7 @@ import ../rules/footprint { Bed }
 import ../rules/point { Point, block_height, xy }
 import ../rules/world { Creature }
 import ./camera { Camera }
-import ./creature { draw_creature }
+import ./creature { draw_creature, draw_fitted }
 import ./pen { Pen, fill_oval, placed, scatter }
 
 // Any older ones have wandered out of sight.
@@ -19,10 +19,13 @@ fn stroll_of(creature: Creature, number: Int, camera: Camera, seconds: F64) -> S
   lap = seconds * (0.045 + 0.03 * scatter(number, 1)) + 2.4 * F64(number)
   roam = (camera.high.x - camera.low.x) / 2.0 - 80.0
   Stroll {
-    feet: xy((camera.low.x + camera.high.x) / 2.0 - roam * lap.sin(), lane_of(number)),
+    feet: xy(
+      (camera.low.x + camera.high.x) / 2.0 - roam * 0.75 * (0.97 * lap.sin()).asin(),
+      lane_of(number),
+    ),
     scale: min(0.34, 140.0 / (bounds.high.y - bounds.low.y)),
     facing: (80.0 * lap.cos()).clamp(-1.0, 1.0),
-    pace: lap.cos().abs(),
+    pace: lap.cos().abs().sqrt(),
   }
 }
 
@@ -78,4 +81,22 @@ fn draw_stroller(pen: Pen, creature: Creature, stroll: Stroll, seconds: F64) {
     pen.scale(stroll.facing, 1)
     draw_creature(pen, figure, creature.kin.hue, true)
   })
+}
+
+// The young of the newest few, each asleep in a bubble in the glacier.
+pub fn draw_young(pen: Pen, herd: [Creature]) {
+  for place in 0..min(herd.size, 5) {
+    parent = herd[herd.size - 1 - place]
+    middle = xy(701.0, 338.0 - 96.0 * F64(place))
+    fill_oval(pen, middle, 44.0, 41.0, "rgb(60 126 196 / 0.55)")
+    draw_fitted(
+      pen,
+      figure_of(parent.build, frozen_pose),
+      parent.kin.hue,
+      false,
+      middle,
+      xy(64.0, 58.0),
+    )
+    fill_oval(pen, middle, 46.0, 43.0, "rgb(205 238 255 / 0.3)")
+  }
 }

@@ -5,15 +5,17 @@ import ../rules/build { Build, Part, largest }
 import ../rules/footprint { Bed, Footprint, bed_for }
 import ../rules/grid { Cell, cells_where }
 import ../rules/point { Point, heading, middle_of }
+import ../rules/wishes { Wish }
 import ../rules/world { Creature }
 import ../shots { Shot }
 import ./camera { Camera }
 import ./cow { Cow }
 import ./creature { draw_creature }
 import ./effects { Effect, draw_breath, effect_seconds }
+import ./gifts
 import ./ice_picture { IcePicture }
 import ./land
-import ./pasture { draw_herd, draw_newborn }
+import ./pasture { draw_herd, draw_newborn, draw_young }
 import ./pen { Pen, placed }
 import ./marks { draw_last_holds, draw_reach, draw_salt }
 import ./sky { Light, draw_sky }
@@ -84,15 +86,18 @@ fn Scene.progress(self) -> F64 {
 }
 
 // `hue` is the color of the sleeper's coat.
-pub fn Scene.draw(self, pen: Pen, camera: Camera, hue: Int, herd: [Creature]) {
+pub fn Scene.draw(self, pen: Pen, camera: Camera, hue: Int, herd: [Creature], granted: [Wish]) {
   draw_sky(pen, camera, @light, @seconds)
+  gifts.draw_in_sky(pen, granted, camera, @light, @seconds)
   land.draw_mountains(pen, camera)
   @cow.draw_body(pen, @seconds)
   @ice.draw_back(pen)
   if not @shot.is_free() { @draw_sleeper(pen, hue) }
   @ice.draw_front(pen)
   land.draw_glacier(pen)
+  draw_young(pen, herd)
   land.draw_ground(pen, camera)
+  gifts.draw_in_pasture(pen, granted, camera, @seconds)
   draw_last_holds(pen, @holds, @seconds)
   draw_salt(pen, @shot.ice)
   if @shot.beat == :evening { draw_reach(pen, @shot.tongue, @seconds) }
