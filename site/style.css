@@ -26,6 +26,8 @@ aside { display: flex; flex-direction: column; gap: 14px; padding: 18px 20px 12p
 
 aside section { display: grid; gap: 9px; padding-top: 14px; border-top: 1px solid #ffffff1c; }
 
+h1, h2 { margin: 0; }
+
 h1 { font-size: 1.65rem; color: #fdeccd; }
 
 h2 { font: 700 1.3rem var(--font-heading); color: #fdeccd; }
@@ -39,6 +41,10 @@ button:not(.primary, .danger, .ghost) { background: #ffffff1a; }
 
 button:not(.primary, .danger):enabled:hover { background: #ffffff2b; }
 
+.corner { position: absolute; top: 10px; right: 10px; display: flex; gap: 6px; }
+
+.scene .corner button { background: #13173580; }
+
 .choices { display: grid; gap: 6px; }
 
 .heading { display: flex; align-items: baseline; justify-content: space-between; gap: 8px; }
@@ -50,7 +56,7 @@ dialog { background: #1a1f45; }
 /* A dialog full of cards. */
 dialog.gallery { width: 50rem; max-width: calc(100vw - 2rem); }
 
-.gallery header { display: flex; align-items: center; justify-content: space-between; }
+dialog header { display: flex; align-items: center; justify-content: space-between; }
 
 .gallery ul {
   display: grid;
@@ -73,3 +79,7 @@ dialog.gallery { width: 50rem; max-width: calc(100vw - 2rem); }
 .gallery li p { flex: 1; margin: 0 0 6px; }
 
 .gallery canvas { width: 100%; height: auto; }
+
+dialog.help { width: 36rem; }
+
+#stage:focus-visible { outline-offset: -3px; }

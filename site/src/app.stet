@@ -1,7 +1,9 @@
 import icons { Icon }
 import widgets/dialog
+import widgets/shortcuts
 import ./controls { Controls }
 import ./game
+import ./help { Help, Shortcut }
 import ./herd { Pasture, WhoIsNext }
 import ./parts { Parts }
 import ./rules/wishes { Wish }
@@ -9,12 +11,30 @@ import ./stage { Stage }
 import ./story { descent_of, hour_of, narration_of }
 import ./wishing { Aim, Wishes }
 
-view Page() {
-  var shows_pasture = false
-  var shows_wishes = false
+type Popup = pasture | wishes | help
 
-  <main class="dark">
-    <div class="scene"><Stage/></div>
+var popup: Popup? = none
+var listener = shortcuts.Listener()
+
+fn run(shortcut: Shortcut) {
+  match shortcut {
+    :call => game.call_the_cow()
+    :undo => game.take_back_pinch()
+    :skip => game.skip_ahead()
+    :help => @popup = :help
+  }
+}
+
+view Page() {
+  <main class="dark" on.keydown={if @listener.press(event, help.commands) is some(id) { run(id) }}>
+    <div class="scene">
+      <Stage/>
+      <div class="corner">
+        <button class="icon" aria-label="How it goes" on.click={@popup = :help}>
+          <Icon name={icons.circle_question_mark}/>
+        </button>
+      </div>
+    </div>
     <aside>
       <h1>"Licked Out of the Ice"</h1>
       <section>
@@ -31,16 +51,17 @@ view Page() {
       </section>
       <section><Aim/></section>
       <footer>
-        <button class="ghost" on.click={@shows_pasture = true}>
+        <button class="ghost" on.click={@popup = :pasture}>
           <Icon name={icons.paw_print}/>"Pasture ({game.herd.size})"
         </button>
-        <button class="ghost" on.click={@shows_wishes = true}>
+        <button class="ghost" on.click={@popup = :wishes}>
           <Icon name={icons.sparkles}/>"Wishes ({wishing.granted.size}/{Wish.all.size})"
         </button>
       </footer>
     </aside>
-    if @shows_pasture { <Pasture on.close={@shows_pasture = false}/> }
-    if @shows_wishes { <Wishes on.close={@shows_wishes = false}/> }
+    if @popup == :pasture { <Pasture on.close={@popup = none}/> }
+    if @popup == :wishes { <Wishes on.close={@popup = none}/> }
+    if @popup == :help { <Help on.close={@popup = none}/> }
     <dialog.ConfirmDialog/>
   </main>
 }

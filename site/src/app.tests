@@ -73,3 +73,19 @@ test "ears that are uncovered early grow right out of the block" {
   // The far ear is hsl(24 52% 44%).
   expect color_of(tab, 23, 0) == TestColor { r: 171, g: 101, b: 54, a: 255 }
 }
+
+test "an evening can be played from the keyboard" {
+  tab = open_game()
+  tab.focus(css("#stage"))
+  for _ in 0..10 { tab.press("right") }
+  tab.press("down")
+  expect text_of(tab, "#under-hand") == "Ice over the ears"
+  for _ in 0..6 { tab.press("space") }
+  tab.press("u")
+  expect text_of(tab, "#salt-left") == "11 pinches"
+  for key in ["c", "c", "s"] { tab.press(key) }
+  expect text_of(tab, "#hour, #part-ears .size") == "Evening 2 | 160%"
+  expect text_of(tab, "#under-hand") == "No ice"
+  tab.press("?")
+  expect text_of(tab, "dialog h2") == "How it goes"
+}

@@ -1,5 +1,6 @@
 // The state of the game, and all that the player can do to it.
 import storage
+import ./rules/footprint { Footprint }
 import ./rules/grid { Cell }
 import ./rules/world { World }
 import ./shots { Shot, shots_of }
@@ -13,6 +14,8 @@ live is_free = @dig.is_free()
 
 // While a night is being shown, `dig` is already at its end. So whatever is drawn comes from this.
 pub live shot = @playing else Shot.at_rest(@dig, @is_free)
+live shown_sleeper = @shot.sleeper
+pub live footprint = Footprint(@shown_sleeper)
 pub live is_playing = @playing is not none
 pub live is_evening = @shot.beat == :evening
 

@@ -2,13 +2,11 @@
 import icons { Icon }
 import ./game
 import ./rules/build { Part, largest }
-import ./rules/footprint { Footprint }
 import ./rules/hold { ice_on, percent_clear }
 import ./wishing
 
 pub view Parts() {
   live sleeper = game.shot.sleeper
-  live footprint = Footprint(@sleeper)
 
   fn note_on(part: Part) -> Text {
     if game.shot.is_free() { return "free" }
@@ -17,7 +15,7 @@ pub view Parts() {
       return if growth == 0 { "full grown" } else { "+{growth} next" }
     }
 
-    clear = percent_clear(part, game.shot.ice, @footprint)
+    clear = percent_clear(part, game.shot.ice, game.footprint)
     if clear == 0 { "frozen" } else { "{clear}% clear" }
   }
 
@@ -34,7 +32,7 @@ pub view Parts() {
         </span>
         <span class="size">"{size}%"</span>
         <small>{note_on(part)}</small>
-        if ice_on(part, game.shot.ice, @footprint) > 0 {
+        if ice_on(part, game.shot.ice, game.footprint) > 0 {
           <span class="held" role="img" aria-label="touches ice">
             <Icon name={icons.snowflake}/>
           </span>

@@ -4,8 +4,9 @@ import ./game
 import ./paint/camera { Camera }
 import ./paint/pen { Pen }
 import ./paint/scene { Scene }
-import ./rules/grid { Cell, distance_squared }
+import ./rules/grid { Cell, cell_at, column_of, distance_squared, row_of }
 import ./rules/point { cell_under, xy }
+import ./story { listed }
 import ./wishing
 
 // A drag leaves a pinch each time that it has gone this many cells.
@@ -20,8 +21,9 @@ var pour: Pour? = none
 pub view Stage() {
   <canvas
     id="stage"
-    role="img"
-    aria-label="The ice"
+    role="application"
+    tabindex="0"
+    aria-label="The ice. The arrow keys move your hand, and Space sprinkles salt."
     class.salting={game.is_evening}
     on.mount={await animate(element)}
     on.pointerdown={
@@ -32,7 +34,31 @@ pub view Stage() {
     on.pointerup={@pour = none}
     on.pointercancel={@pour = none}
     on.pointerleave={@hand = none}
+    on.keydown={press_key(event)}
   ></canvas>
+  <p id="under-hand" class="sr-only" aria-live="polite">{@hand.map(describe) else ""}</p>
+}
+
+fn describe(cell: Cell) -> Text {
+  if not game.shot.ice.covers(cell) { return "No ice" }
+  parts = game.footprint.parts_at(cell).map(part => "the {part.name}")
+  if parts.is_empty() { "Ice" } else { "Ice over {listed(parts)}" }
+}
+
+fn press_key(event: KeyEvent) {
+  from = @hand else game.shot.tongue
+  (across, down) = match event.key {
+    "ArrowLeft" => (-1, 0)
+    "ArrowRight" => (1, 0)
+    "ArrowUp" => (0, -1)
+    "ArrowDown" => (0, 1)
+    " " => (0, 0)
+    else => return
+  }
+
+  event.prevent_default()
+  @hand = cell_at(column_of(from) + across, row_of(from) + down) else from
+  if event.key == " " { game.sprinkle(from) }
 }
 
 // A button that's let go in another window is never reported.

@@ -28,13 +28,12 @@ pub fn draw_salt(pen: Pen, ice: Ice) {
   pen.fill(crystals)
 }
 
-// The last scraps of ice on a sleeper are easy to miss, so this rings them.
 pub fn draw_last_holds(pen: Pen, holds: [Cell], seconds: F64) {
-  if holds.size > 24 { return }
   for cell in holds {
     ring = Path2D()
     ring.arc(middle_of(cell).x, middle_of(cell).y, 4.5 + (4.0 * seconds).sin(), 0, tau)
-    stroke_path(pen, ring, 2.0, "#ffe45c")
+    stroke_path(pen, ring, 4.5, "#7a5410")
+    stroke_path(pen, ring, 2.5, "#ffe45c")
   }
 }
 
@@ -50,4 +49,12 @@ pub fn draw_reach(pen: Pen, tongue: Cell, seconds: F64) {
   pen.restore()
   fill_disc(pen, middle, 6.5, "#fff")
   fill_disc(pen, middle, 4.5, "#f0608a")
+}
+
+// Shows about how much ice a pinch at `hand` would have her lick.
+pub fn draw_hand(pen: Pen, hand: Cell) {
+  ring = Path2D()
+  ring.arc(middle_of(hand).x, middle_of(hand).y, 2.5 * cell_size, 0, tau)
+  stroke_path(pen, ring, 4.5, "rgb(30 50 110 / 0.4)")
+  stroke_path(pen, ring, 2.5, "#fff")
 }

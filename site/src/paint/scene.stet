@@ -4,6 +4,7 @@ import ../rules/anatomy { figure_of, frozen_pose }
 import ../rules/build { Build, Part, largest }
 import ../rules/footprint { Bed, Footprint, bed_for }
 import ../rules/grid { Cell, cells_where }
+import ../rules/hold { last_holds }
 import ../rules/point { Point, heading, middle_of }
 import ../rules/wishes { Wish }
 import ../rules/world { Creature }
@@ -17,7 +18,7 @@ import ./ice_picture { IcePicture }
 import ./land
 import ./pasture { draw_herd, draw_newborn, draw_young }
 import ./pen { Pen, placed }
-import ./marks { draw_last_holds, draw_reach, draw_salt }
+import ./marks { draw_hand, draw_last_holds, draw_reach, draw_salt }
 import ./sky { Light, draw_sky }
 
 pub type Scene {
@@ -29,6 +30,7 @@ pub type Scene {
   shot_began: F64 = 0.0,
   light: Light = Light {},
   cow: Cow = Cow {},
+  hand: Cell? = none,
   effects: List<Effect> = [],
 }
 
@@ -36,11 +38,8 @@ pub fn Scene.new(shot: Shot) -> Scene {
   Scene { shot, bed: bed_for(shot.sleeper.born), ice: IcePicture(shot.ice), holds: holds_in(shot) }
 }
 
-// The cells where ice touches the sleeper. They're only shown in the evening.
 fn holds_in(shot: Shot) -> List<Cell> {
-  if shot.beat != :evening { return [] }
-  footprint = Footprint(shot.sleeper)
-  Part.all.flat_map(part => footprint.cells_of(part)).filter(cell => shot.ice.covers(cell))
+  if shot.beat == :evening { last_holds(shot.ice, Footprint(shot.sleeper)) } else { [] }
 }
 
 pub fn Scene.cut_to(edit self, shot: Shot) {
@@ -64,6 +63,7 @@ pub fn Scene.cut_to(edit self, shot: Shot) {
 // The cow watches `hand`, which is where the player would sprinkle.
 pub fn Scene.advance(edit self, elapsed: F64, hand: Cell?) {
   @seconds += elapsed
+  @hand = hand
   @effects.retain(effect => @seconds - effect.began < effect_seconds)
 
   is_night = @shot.is_night()
@@ -98,15 +98,21 @@ pub fn Scene.draw(self, pen: Pen, camera: Camera, hue: Int, herd: [Creature], gr
   draw_young(pen, herd)
   land.draw_ground(pen, camera)
   gifts.draw_in_pasture(pen, granted, camera, @seconds)
-  draw_last_holds(pen, @holds, @seconds)
-  draw_salt(pen, @shot.ice)
-  if @shot.beat == :evening { draw_reach(pen, @shot.tongue, @seconds) }
   @draw_pasture(pen, camera, herd)
+  @draw_marks(pen)
   for effect in @effects { effect.draw(pen, @seconds) }
   @cow.draw_head(pen, @seconds, @tip_of_tongue())
   if @shot.beat is :dawn | :growing(_) {
     draw_breath(pen, @cow.mouth(@seconds), @bed.origin, @light.morning, @seconds)
   }
+}
+
+fn Scene.draw_marks(self, pen: Pen) {
+  draw_last_holds(pen, @holds, @seconds)
+  draw_salt(pen, @shot.ice)
+  if @shot.beat != :evening { return }
+  draw_reach(pen, @shot.tongue, @seconds)
+  if @hand is some(hand) { draw_hand(pen, hand) }
 }
 
 fn Scene.draw_pasture(self, pen: Pen, camera: Camera, herd: [Creature]) {

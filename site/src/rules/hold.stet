@@ -2,6 +2,7 @@
 import ./build { Part }
 import ./footprint { Footprint }
 import ./glacier { is_joined, joined_cells }
+import ./grid { Cell, cells_where, column_of, columns }
 import ./ice { Ice }
 
 pub fn is_held(ice: Ice, footprint: Footprint) -> Bool {
@@ -27,4 +28,21 @@ pub fn percent_clear(part: Part, ice: Ice, footprint: Footprint) -> Int {
 // A part counts as uncovered once at least half of it is clear.
 pub fn is_bare(part: Part, ice: Ice, footprint: Footprint) -> Bool {
   2 * ice_on(part, ice, footprint) <= footprint.cells_of(part).size
+}
+
+// The last few cells that hold a sleeper are easy to miss. These are the ones on the sleeper
+// itself, or else those of a narrow bridge between it and the glacier. There are none while it's
+// held fast.
+pub fn last_holds(ice: Ice, footprint: Footprint) -> List<Cell> {
+  body = Part.all.flat_map(part => footprint.cells_of(part))
+  touching = body.filter(cell => ice.covers(cell))
+  if touching.size <= 24 { return touching }
+
+  tail_end = body.map(cell => column_of(cell)).max() else 0
+  behind = cells_where(cell => column_of(cell) > tail_end and ice.covers(cell))
+  narrowest = List
+    .filled_by(columns, column => behind.filter(cell => column_of(cell) == column))
+    .filter(bridge => 0 < bridge.size <= 6)
+    .min_by(bridge => bridge.size)
+  narrowest else []
 }

@@ -1,0 +1,40 @@
+import widgets/dialog
+import widgets/shortcuts { Command }
+import ./rules/dig { pinches_in_an_evening }
+import ./rules/sleeper { warmth }
+
+pub type Shortcut = call | undo | skip | help
+
+pub const commands: List<Command<Shortcut>> = [
+  Command { id: :call, label: "Call the cow", keys: "c" },
+  Command { id: :undo, label: "Take back a pinch", keys: "u" },
+  Command { id: :skip, label: "Skip the night", keys: "s" },
+  Command { id: :help, label: "Show this help", keys: "?" },
+]
+
+pub view Help(on.close) {
+  <dialog.Dialog class="help" aria-label="How it goes" on.close={on.close()}>
+    <header><h2>"How it goes"</h2><button on.click={on.close()}>"Close"</button></header>
+    <p>
+      <b>"Evening. "</b>
+      "You have {pinches_in_an_evening} pinches of salt. Tap or drag on the ice, or Tab to it and use the arrow keys and Space. "
+      "The pink ring shows where her tongue will start, and how far one lick can reach."
+    </p>
+    <p>
+      <b>"Night. "</b>
+      "She always licks the saltiest ice in reach, and works her way toward any that’s further off. "
+      "Brine runs down from a good lick, and she’ll go after that too."
+    </p>
+    <p>
+      <b>"Morning. "</b>
+      "A part is uncovered once half of it is clear. Her breath is worth {warmth} points of growth, shared by all the uncovered parts. "
+      "To give them time, you can call her with no salt at all."
+    </p>
+    <p>
+      <b>"Walking free. "</b>
+      "The creature leaves as soon as it touches no ice that’s joined to the glacier, on the right. "
+      "Yellow rings mark the last scraps that hold it."
+    </p>
+    <shortcuts.Sheet commands={commands}/>
+  </dialog.Dialog>
+}
