@@ -83,3 +83,23 @@ dialog header { display: flex; align-items: center; justify-content: space-betwe
 dialog.help { width: 36rem; }
 
 #stage:focus-visible { outline-offset: -3px; }
+
+/* On an upright screen the panel goes under the scene, and the title goes on it. */
+@media (max-width: 900px) and (orientation: portrait) {
+  main { display: block; height: auto; }
+
+  .scene { height: min(118vw, 68dvh); }
+
+  aside { padding-top: 0; overflow: visible; }
+
+  h1 {
+    position: absolute;
+    top: 10px;
+    right: 108px;
+    width: 6em;
+    font-size: 1.2rem;
+    line-height: 1.05;
+    text-align: right;
+    text-shadow: 0 1px 4px var(--night);
+  }
+}

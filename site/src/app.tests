@@ -89,3 +89,17 @@ test "an evening can be played from the keyboard" {
   tab.press("?")
   expect text_of(tab, "dialog h2") == "How it goes"
 }
+
+test "on a phone, the ice and the button fit the screen, and a finger salts where it lands" {
+  tab = open_game()
+  tab.resize(380, 720)
+  expect not tab.overflows_horizontally(css("html"))
+  button = tab.bounding_box("Call the cow")
+  expect button.y + button.height < 720.0
+
+  // The scene is at about half size, and this is the middle of the cell at (45, 20).
+  tab.finger_down(css("#stage"), 308.0, 262.0)
+  tab.finger_up()
+  wait(300ms)
+  expect tab.color_at(css("#stage"), 308.0, 262.0).r > 220
+}
