@@ -7,6 +7,7 @@ import ./help { Help, Shortcut }
 import ./herd { Pasture, WhoIsNext }
 import ./parts { Parts }
 import ./rules/wishes { Wish }
+import ./sound { SoundSwitch }
 import ./stage { Stage }
 import ./story { descent_of, hour_of, narration_of }
 import ./wishing { Aim, Wishes }
@@ -30,6 +31,7 @@ view Page() {
     <div class="scene">
       <Stage/>
       <div class="corner">
+        <SoundSwitch/>
         <button class="icon" aria-label="How it goes" on.click={@popup = :help}>
           <Icon name={icons.circle_question_mark}/>
         </button>
