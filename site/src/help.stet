@@ -33,7 +33,7 @@ pub view Help(on.close) {
     <p>
       <b>"Walking free. "</b>
       "The creature leaves as soon as it touches no ice that’s joined to the glacier, on the right. "
-      "Yellow rings mark the last scraps that hold it."
+      "A snowflake marks each part that still does, and yellow rings mark the last scraps that hold it."
     </p>
     <shortcuts.Sheet commands={commands}/>
   </dialog.Dialog>

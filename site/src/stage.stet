@@ -84,12 +84,13 @@ fn animate(canvas: HTMLCanvasElement) {
   var scene = Scene(game.shot)
   var last_frame = await Window.next_frame()
   loop {
-    scene.draw(pen, fit(canvas, pen), game.world.kin.hue, game.herd, wishing.granted)
     now = await Window.next_frame()
+    camera = fit(canvas, pen)
     scene.cut_to(game.shot)
 
     // A hidden tab gets no frames, so a long gap counts as a short one.
-    scene.advance(min(now - last_frame, 500.0) / 1000.0, @hand)
+    scene.advance(min(now - last_frame, 500.0) / 1000.0, camera, @hand)
+    scene.draw(pen, camera, game.world.kin.hue, game.herd, wishing.granted)
     last_frame = now
   }
 }

@@ -4,6 +4,8 @@ b { color: #ffd591; }
 
 .needs { display: flex; flex-wrap: wrap; gap: 5px; }
 
+.badge:not(.success) { background: #ffffff1a; }
+
 .needs [role="img"] { display: grid; }
 
 small { display: block; }

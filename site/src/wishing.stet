@@ -4,6 +4,7 @@ import storage
 import widgets/dialog
 import ./game
 import ./portrait { Portrait }
+import ./rules/sleeper { most_growth_in_a_life }
 import ./rules/wishes { Need, Wish }
 
 live chosen = storage.slot<Text>("aim", "")
@@ -47,7 +48,8 @@ pub view Wishes(on.close) {
   <dialog.Dialog class="gallery" aria-label="The world’s wishes" on.close={on.close()}>
     <header><h2>"The world’s wishes"</h2><button on.click={on.close()}>"Close"</button></header>
     <p>
-      "Free a creature of the right shape, in any order. A part grows by at most 200 points in one life, so some take two generations."
+      "Free a creature of the right shape, in any order. "
+      "A part grows by at most {most_growth_in_a_life} points in one life, so some take two generations."
     </p>
     <ul>
       for wish in Wish.all {

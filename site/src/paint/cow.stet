@@ -12,8 +12,6 @@ const light_coat = "#e08f48"
 const dark_coat = "#9c4e29"
 const ink = "#33180f"
 
-const resting_place = xy(-92.0, -84.0)
-
 const body = """
   M-150 -120C-200 -215 -330 -225 -450 -185C-600 -140 -760 -200 -880 -160C-980 -120 -990 20 -965 140
   L-950 440H-850L-820 250C-700 300 -480 300 -345 255L-325 440H-222L-200 250C-110 200 -90 20 -150 -120Z
@@ -31,11 +29,15 @@ const muzzle =
   "M0 36C52 36 84 56 84 88C84 116 52 126 0 126C-52 126 -84 116 -84 88C-84 56 -52 36 0 36Z"
 
 // `lean` is from 0 when she's at rest to 1 when she's bent over the place that she's looking at.
-pub data Cow { gaze: Point = xy(220.0, 140.0), lean: F64 = 0.0 }
+pub data Cow { gaze: Point = xy(220.0, 140.0), lean: F64 = 0.0, shift: F64 = 0.0 }
+
+// On a narrow screen she cranes her neck, so that her whole face shows.
+pub fn Cow.keep_right_of(edit self, edge: F64) { @shift = max(edge + 200.0, 0.0) }
 
 fn Cow.head(self, seconds: F64) -> Point {
-  bent = xy(-70.0 + 0.3 * @gaze.x, -104.0 + 0.1 * @gaze.y - 0.02 * @gaze.x)
-  resting_place.mix(bent, @lean) + xy(0.0, 3.0 * (seconds * 1.1).sin())
+  bent = xy(max(-70.0 + 0.3 * @gaze.x, @shift - 92.0), -104.0 + 0.1 * @gaze.y - 0.02 * @gaze.x)
+  resting = xy(-92.0, -84.0) + xy(1.0, -0.25) * @shift
+  resting.mix(bent, @lean) + xy(0.0, 3.0 * (seconds * 1.1).sin())
 }
 
 // In degrees. She points her chin toward her work.

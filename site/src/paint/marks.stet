@@ -5,7 +5,7 @@ import ../rules/grid { Cell, cell_count }
 import ../rules/ice { Ice }
 import ../rules/point { cell_size, heading, middle_of }
 import ../rules/tongue { reach }
-import ./pen { Pen, fill_disc, scatter, stroke_path }
+import ./pen { Pen, fill_disc, scatter, stroke_path, stroke_shape }
 
 pub fn draw_salt(pen: Pen, ice: Ice) {
   crystals = Path2D()
@@ -57,4 +57,16 @@ pub fn draw_hand(pen: Pen, hand: Cell) {
   ring.arc(middle_of(hand).x, middle_of(hand).y, 2.5 * cell_size, 0, tau)
   stroke_path(pen, ring, 4.5, "rgb(30 50 110 / 0.4)")
   stroke_path(pen, ring, 2.5, "#fff")
+}
+
+// These are for the very first evening, when the tongue and the ears are where the words expect.
+pub fn draw_first_hints(pen: Pen) {
+  pen.text_align = :center
+  pen.font = "italic 28px Georgia, serif"
+  pen.fill_style = "#fff3dc"
+  pen.fill_text("Try five pinches on its ears", 420, -62)
+  stroke_shape(pen, "M340 -46Q330 30 272 66M276 50L272 66L289 66", 2.5, "#fff3dc")
+  pen.font = "italic bold 17px Georgia, serif"
+  pen.fill_style = "#9c2450"
+  pen.fill_text("her reach", 112, 68)
 }

@@ -18,7 +18,7 @@ import ./ice_picture { IcePicture }
 import ./land
 import ./pasture { draw_herd, draw_newborn, draw_young }
 import ./pen { Pen, placed }
-import ./marks { draw_hand, draw_last_holds, draw_reach, draw_salt }
+import ./marks { draw_first_hints, draw_hand, draw_last_holds, draw_reach, draw_salt }
 import ./sky { Light, draw_sky }
 
 pub type Scene {
@@ -61,7 +61,7 @@ pub fn Scene.cut_to(edit self, shot: Shot) {
 }
 
 // The cow watches `hand`, which is where the player would sprinkle.
-pub fn Scene.advance(edit self, elapsed: F64, hand: Cell?) {
+pub fn Scene.advance(edit self, elapsed: F64, camera: Camera, hand: Cell?) {
   @seconds += elapsed
   @hand = hand
   @effects.retain(effect => @seconds - effect.began < effect_seconds)
@@ -69,6 +69,7 @@ pub fn Scene.advance(edit self, elapsed: F64, hand: Cell?) {
   is_night = @shot.is_night()
   @light.night = faded(@light.night, is_night, 3.0 * elapsed)
   @light.morning = faded(@light.morning, not is_night and @shot.beat != :evening, 2.4 * elapsed)
+  @cow.keep_right_of(camera.low.x)
   @cow.lean = faded(@cow.lean, is_night, 6.0 * elapsed)
   watched = if @shot.beat == :evening { hand else @shot.tongue } else { @shot.tongue }
   @cow.gaze = middle_of(watched).mix(@cow.gaze, (-22.0 * elapsed).exp())
@@ -100,6 +101,7 @@ pub fn Scene.draw(self, pen: Pen, camera: Camera, hue: Int, herd: [Creature], gr
   gifts.draw_in_pasture(pen, granted, camera, @seconds)
   @draw_pasture(pen, camera, herd)
   @draw_marks(pen)
+  if herd.is_empty() and @shot.beat == :evening and @shot.sleeper.day == 1 { draw_first_hints(pen) }
   for effect in @effects { effect.draw(pen, @seconds) }
   @cow.draw_head(pen, @seconds, @tip_of_tongue())
   if @shot.beat is :dawn | :growing(_) {

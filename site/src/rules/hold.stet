@@ -40,9 +40,8 @@ pub fn last_holds(ice: Ice, footprint: Footprint) -> List<Cell> {
 
   tail_end = body.map(cell => column_of(cell)).max() else 0
   behind = cells_where(cell => column_of(cell) > tail_end and ice.covers(cell))
-  narrowest = List
+  bridges = List
     .filled_by(columns, column => behind.filter(cell => column_of(cell) == column))
     .filter(bridge => 0 < bridge.size <= 6)
-    .min_by(bridge => bridge.size)
-  narrowest else []
+  bridges.min_by(bridge => bridge.size) else []
 }
