@@ -13,7 +13,7 @@ test "a freed creature leaves the ice for the pasture, once it's seen to come fr
   tab = open_last_evening()
   tab.click("Call the cow")
   expect tab.is_visible("Pasture (0)") and not has_coat_in_pasture(tab)
-  expect tab.count(css(".held")) == 9
+  expect tab.count(css(".held")) == 8 and tab.count(css("#part-ears .held")) == 0
   tab.click("Skip")
   expect tab.is_visible("Pasture (1)") and has_coat_in_pasture(tab)
   expect text_of(tab, "#hour") == "Free after 7 nights" and tab.count(css(".held")) == 0

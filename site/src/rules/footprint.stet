@@ -27,11 +27,22 @@ pub fn bed_for(born: Build) -> Bed {
 pub type Footprint { cells: List<List<Cell>> }
   claim @cells.size == part_count
 
+// Where parts overlap, a cell belongs to the one in front, since that's the one that a player sees.
+// A part that's wholly hidden keeps all of its cells.
 pub fn Footprint.new(sleeper: Sleeper) -> Footprint {
   bed = bed_for(sleeper.born)
-  limbs = figure_of(sleeper.build, frozen_pose).limbs
+  var in_front = Map<Cell, Part>(), touched = List.filled(part_count, Set<Cell>())
+  for limb in figure_of(sleeper.build, frozen_pose).limbs {
+    for cell in touched_by(limb.discs, bed) {
+      in_front[cell] = limb.part
+      touched[Int(limb.part)].add(cell)
+    }
+  }
+
   cells = Part.all.map(part => {
-    touched_by(limbs.filter(limb => limb.part == part).flat_map(limb => limb.discs), bed)
+    all = touched[Int(part)].keys()
+    seen = all.filter(cell => in_front.get(cell) == part)
+    if seen.is_empty() { all } else { seen }
   })
 
   Footprint { cells }
