@@ -22,7 +22,7 @@ pub live is_evening = @shot.beat == :evening
 pub live has_begun = not @shot.is_free() and (@dig.sleeper.day > 1 or not @dig.pinches.is_empty())
 
 // This leaves out a creature that's free already, but hasn't yet been seen to leave the ice.
-pub live herd = if @shot.is_night() and @is_free {
+pub live herd = if @is_free and not @shot.is_free() {
   @world.herd[..max(@world.herd.size - 1, 0)]
 } else {
   @world.herd[..]

@@ -1,5 +1,5 @@
 import test_tabs { wait }
-import ./helpers { on_the_ears, open_game, salt, text_of }
+import ./helpers { on_the_ears, open_game, open_last_evening, salt, text_of }
 
 with test_tabs
 
@@ -33,4 +33,9 @@ test "a save in which a frozen part has grown is refused, and the world starts a
   tab.store(:local, "world", text.replace(`"build":{"sizes":[100`, `"build":{"sizes":[200`))
   tab.reload()
   expect text_of(tab, "#salt-left, #part-ears .size") == "16 pinches | 100%"
+}
+
+test "the page stands up to random clicks, keys and reloads" {
+  set_time_limit(180s)
+  open_last_evening().run_random_steps(40)
 }

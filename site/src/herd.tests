@@ -16,7 +16,7 @@ test "a freed creature leaves the ice for the pasture, once it's seen to come fr
   expect tab.count(css(".held")) == 8 and tab.count(css("#part-ears .held")) == 0
   tab.click("Skip")
   expect tab.is_visible("Pasture (1)") and has_coat_in_pasture(tab)
-  expect text_of(tab, "#hour") == "Free after 7 nights" and tab.count(css(".held")) == 0
+  expect text_of(tab, "#hour") == "Free on day 7" and tab.count(css(".held")) == 0
   expect color_of(tab, 24, 20) != coat
 
   tab.click("Pasture (1)")

@@ -45,11 +45,19 @@ pub fn shots_of(sleeper: Sleeper, night: Night, after: Dig) -> List<Shot> {
     shots.push(Shot { ..swing, beat: :lapping(lick.trickle, lick.fallen.size), ice: lick.after })
   }
 
-  last = Shot { beat: :dawn, ice: night.ice(), sleeper, tongue: after.tongue, duration: 900ms }
-  if after.is_free() {
-    return shots + [Shot { ..last, beat: :leaving, duration: 3600ms }]
+  // There's no morning for a sleeper that came free in the night. But growth can free one too.
+  last = Shot.at_rest(after, false)
+  if after.sleeper.day > sleeper.day {
+    shots.push(Shot { ..last, beat: :dawn, ice: night.ice(), sleeper, duration: 900ms })
   }
 
-  morning = Shot { ..Shot.at_rest(after, false), beat: :growing(sleeper.build), duration: 1600ms }
-  if after.sleeper.build == sleeper.build { shots + [last] } else { shots + [last, morning] }
+  if after.sleeper.build != sleeper.build {
+    shots.push(Shot { ..last, beat: :growing(sleeper.build), duration: 1600ms })
+  }
+
+  if after.is_free() {
+    shots.push(Shot { ..last, beat: :leaving, duration: 3600ms })
+  }
+
+  shots
 }

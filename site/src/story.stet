@@ -11,7 +11,7 @@ pub fn hour_of(shot: Shot) -> Text {
     :reaching | :lapping(_, _) => "Night {day}"
     :dawn => "Morning {day + 1}"
     :growing(_) => "Morning {day}"
-    :leaving | :gone => "Free after {day.with_noun("night", "nights")}"
+    :leaving | :gone => "Free on day {day}"
   }
 }
 

@@ -65,6 +65,14 @@ test "one cell of joined ice on the tip of the tail holds the whole creature" {
   expect dig_in(ice).is_free() == (gap == 1)
 }
 
+test "growth can free a sleeper, by melting through the last ice that holds it" {
+  // A thin bar runs from the glacier to the tip of the tail, and is all that's left of the block.
+  var dig = dig_in(Ice(cell => if row_of(cell) == 17 and column_of(cell) >= 36 { 50 } else { 0 }))
+  expect not dig.is_free()
+  for _ in 0..5 { expect dig.pass_night().licks.is_empty() }
+  expect dig.is_free()
+}
+
 test "salt that she has no time for is still there the next evening" {
   var ice = Ice(_ => 250)
   for cell in cells_where(cell => cell % 7 == 0) { ice.add_salt(cell, 6) }
