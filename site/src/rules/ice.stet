@@ -28,6 +28,10 @@ pub fn Ice.covers(self, cell: Cell) -> Bool { @thickness[cell] > 0 }
 
 pub fn Ice.has_shape_of(self, other: Ice) -> Bool { @thickness == other.thickness }
 
+pub spec fn Ice.is_worn_from(self, earlier: Ice) -> Bool {
+  every cell: Cell { @thickness_at(cell) <= earlier.thickness_at(cell) }
+}
+
 pub fn Ice.salt_at(self, cell: Cell) -> Grains {
   claim result == 0 or @covers(cell)
 

@@ -48,6 +48,9 @@ pub type Lick {
   pub readonly fallen: List<Cell>,
 }
   claim is_saltiest_in_reach(@before, @from, @to)
+  // The place that she aims at is the place that's licked, and no ice ever comes back.
+  claim if @before.covers(@to) { @after.thickness_at(@to) < @before.thickness_at(@to) }
+  claim @after.is_worn_from(@before)
 
 pub fn next_lick(before: Ice, from: Cell) -> Lick? {
   claim if result is some(lick) { lick.before == before and lick.from == from }
@@ -64,15 +67,25 @@ pub fn next_lick(before: Ice, from: Cell) -> Lick? {
 // Laps up the salt at `middle`, and returns how much that was. The more she tastes, the harder she
 // licks.
 fn wear_hollow(edit ice: Ice, middle: Cell) -> Grains {
+  require ice.covers(middle)
+  claim ice.is_worn_from(old ice) and ice.thickness_at(middle) < (old ice).thickness_at(middle)
+
   var grains = ice.take_salt(middle, grains_in_a_pinch)
   for cell in cells_where(cell => 0 < distance_squared(middle, cell) <= 2) {
+    invariant ice.is_worn_from(old ice)
+
     grains += ice.take_salt(cell, grains_mopped)
   }
 
   hollow = cells_where(cell => distance_squared(middle, cell) < hollow_radius_squared)
   heaps = hollow.map(cell => (cell, ice.salt_at(cell)))
   depth = 8 + 8 * min(grains, 8)
-  for cell in hollow {
+  for at, cell in hollow {
+    invariant ice.is_worn_from(old ice)
+    invariant if hollow[..at].has(middle) {
+      ice.thickness_at(middle) < (old ice).thickness_at(middle)
+    }
+
     nearness = hollow_radius_squared - distance_squared(middle, cell)
     ice.wear(cell, depth * nearness / hollow_radius_squared)
   }
@@ -80,6 +93,9 @@ fn wear_hollow(edit ice: Ice, middle: Cell) -> Grains {
   // Where she licks right through, the salt that was there is pushed to the rim.
   rim = hollow.filter(cell => ice.covers(cell))
   for (cell, heap) in heaps {
+    invariant ice.is_worn_from(old ice)
+      and ice.thickness_at(middle) < (old ice).thickness_at(middle)
+
     if ice.covers(cell) { continue }
     if rim.min_by(edge => distance_squared(cell, edge)) is some(edge) { ice.add_salt(edge, heap) }
   }
@@ -90,9 +106,13 @@ fn wear_hollow(edit ice: Ice, middle: Cell) -> Grains {
 // Brine runs down by the thinnest ice, and cuts a groove. It leaves its salt where it stops, unless
 // it drips off an edge first. Returns the cells that it ran over.
 fn run_brine(edit ice: Ice, source: Cell, grains: Grains) -> List<Cell> {
+  claim ice.is_worn_from(old ice)
+
   if grains == 0 { return [] }
   var trickle = List<Cell>(), at = source
   while trickle.size < trickle_length {
+    invariant ice.is_worn_from(old ice)
+
     below = [0, -1, 1].filter_map(side => cell_at(column_of(at) + side, row_of(at) + 1))
     at = below.filter(cell => ice.covers(cell)).min_by(cell => ice.thickness_at(cell))
       else return trickle
