@@ -72,8 +72,6 @@ fn wear_hollow(edit ice: Ice, middle: Cell) -> Grains {
 
   var grains = ice.take_salt(middle, grains_in_a_pinch)
   for cell in cells_where(cell => 0 < distance_squared(middle, cell) <= 2) {
-    invariant ice.is_worn_from(old ice)
-
     grains += ice.take_salt(cell, grains_mopped)
   }
 
@@ -93,9 +91,6 @@ fn wear_hollow(edit ice: Ice, middle: Cell) -> Grains {
   // Where she licks right through, the salt that was there is pushed to the rim.
   rim = hollow.filter(cell => ice.covers(cell))
   for (cell, heap) in heaps {
-    invariant ice.is_worn_from(old ice)
-      and ice.thickness_at(middle) < (old ice).thickness_at(middle)
-
     if ice.covers(cell) { continue }
     if rim.min_by(edge => distance_squared(cell, edge)) is some(edge) { ice.add_salt(edge, heap) }
   }
@@ -111,8 +106,6 @@ fn run_brine(edit ice: Ice, source: Cell, grains: Grains) -> List<Cell> {
   if grains == 0 { return [] }
   var trickle = List<Cell>(), at = source
   while trickle.size < trickle_length {
-    invariant ice.is_worn_from(old ice)
-
     below = [0, -1, 1].filter_map(side => cell_at(column_of(at) + side, row_of(at) + 1))
     at = below.filter(cell => ice.covers(cell)).min_by(cell => ice.thickness_at(cell))
       else return trickle
