@@ -1,6 +1,7 @@
 import icons { Icon }
 import widgets/dialog
 import widgets/shortcuts
+import widgets/tooltips
 import ./controls { Controls }
 import ./game
 import ./help { Help, Shortcut }
@@ -32,7 +33,12 @@ view Page() {
       <Stage/>
       <div class="corner">
         <SoundSwitch/>
-        <button class="icon" aria-label="How it goes" on.click={@popup = :help}>
+        <button
+          class="icon"
+          aria-label="How it goes"
+          data-tip="How it goes"
+          on.click={@popup = :help}
+        >
           <Icon name={icons.circle_question_mark}/>
         </button>
       </div>
@@ -65,5 +71,6 @@ view Page() {
     if @popup == :wishes { <Wishes on.close={@popup = none}/> }
     if @popup == :help { <Help on.close={@popup = none}/> }
     <dialog.ConfirmDialog/>
+    <tooltips.Tooltips/>
   </main>
 }

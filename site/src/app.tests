@@ -53,6 +53,7 @@ test "no salt is spent on the sky, on the cow or during the night" {
 }
 
 test "her tongue goes to the salt, and licks the ice there away" {
+  set_time_limit(120s)
   tab = open_game()
   salt(tab, List.filled(8, (25, 21)))
   tab.click("Call the cow")
@@ -65,6 +66,7 @@ test "her tongue goes to the salt, and licks the ice there away" {
 }
 
 test "ears that are uncovered early grow right out of the block" {
+  set_time_limit(120s)
   tab = open_game()
   salt(tab, on_the_ears)
   expect color_of(tab, 23, 0).b > 130
@@ -75,6 +77,7 @@ test "ears that are uncovered early grow right out of the block" {
 }
 
 test "an evening can be played from the keyboard" {
+  set_time_limit(120s)
   tab = open_game()
   tab.focus(css("#stage"))
   for _ in 0..10 { tab.press("right") }

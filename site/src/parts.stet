@@ -33,7 +33,12 @@ pub view Parts() {
         <span class="size">"{size}%"</span>
         <small>{note_on(part)}</small>
         if ice_on(part, game.shot.ice, game.footprint) > 0 {
-          <span class="held" role="img" aria-label="touches ice">
+          <span
+            class="held"
+            role="img"
+            aria-label="touches ice"
+            data-tip="Ice still holds this part"
+          >
             <Icon name={icons.snowflake}/>
           </span>
         }

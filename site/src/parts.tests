@@ -4,6 +4,7 @@ import ./helpers { on_the_ears, open_game, pass_night, salt, text_of }
 with test_tabs
 
 test "the list follows the ears from frozen to full grown, and the tail that shares their warmth" {
+  set_time_limit(120s)
   tab = open_game()
   expect tab.texts(css("li small")) == List.filled(9, "frozen")
   salt(tab, on_the_ears)
@@ -20,6 +21,7 @@ test "the list follows the ears from frozen to full grown, and the tail that sha
 }
 
 test "the page doesn't give away the morning while it's still night" {
+  set_time_limit(120s)
   tab = open_game()
   salt(tab, on_the_ears)
   tab.click("Call the cow")

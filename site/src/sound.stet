@@ -11,7 +11,13 @@ live beat = game.shot.beat
 live pinches = game.dig.pinches.size
 
 pub view SoundSwitch() {
-  <button class="icon" aria-label="Sound" aria-pressed={@is_on} on.click={switch_sound()}>
+  <button
+    class="icon"
+    aria-label="Sound"
+    data-tip="Sound"
+    aria-pressed={@is_on}
+    on.click={switch_sound()}
+  >
     <Icon name={if @is_on { icons.volume_2 } else { icons.volume_x }}/>
   </button>
 }
