@@ -1,7 +1,10 @@
 import test_tabs { TestColor, css, wait }
 import ./helpers {
-  coat, color_of, on_the_ears, open_game, pass_night, point_to, salt, text_of, x_of, y_of,
+  coat, color_of, on_the_ears, open_game, open_with_ice, pass_night, point_to, salt, text_of, x_of,
+  y_of,
 }
+import ./rules/grid { column_of, row_of }
+import ./rules/ice { Ice }
 
 with test_tabs
 
@@ -105,4 +108,27 @@ test "on a phone, the ice and the button fit the screen, and a finger salts wher
   tab.finger_up()
   wait(300ms)
   expect tab.color_at(css("#stage"), 308.0, 262.0).r > 220
+}
+
+test "the pink mark is where her tongue last licked" {
+  tab = open_game()
+  pink = TestColor { r: 240, g: 96, b: 138, a: 255 }
+  expect color_of(tab, 9, 7) == pink
+
+  // This is so low that its brine drips off, and doesn't lead her any further.
+  salt(tab, [(45, 36)])
+  pass_night(tab)
+  expect color_of(tab, 45, 36) == pink and color_of(tab, 9, 7) != pink
+}
+
+test "the last bridge to the glacier has a yellow ring" {
+  tab = open_with_ice(Ice(cell => if column_of(cell) == 45 and row_of(cell) != 30 {
+    0
+  } else {
+    50
+  }))
+
+  wait(300ms)
+  yellow = TestColor { r: 255, g: 228, b: 92, a: 255 }
+  expect [3.0, 4.0, 5.0].any(out => tab.color_at(css("#stage"), x_of(45) + out, y_of(30)) == yellow)
 }

@@ -1,6 +1,7 @@
 import json
 import test_tabs { BrowserTab, TestColor, css, open_blank_tab, wait }
 import ./rules/helpers { at, saw_line }
+import ./rules/ice { Ice }
 import ./rules/world { World }
 
 // The first sleeper's coat is hsl(24 72% 60%).
@@ -63,4 +64,15 @@ pub fn open_last_evening() -> BrowserTab {
       return tab
     }
   }
+}
+
+// Opens the page on the first sleeper, in other ice.
+pub fn open_with_ice(ice: Ice) -> BrowserTab {
+  (tab, world) = (open_game(), World())
+  tab.store(
+    :local,
+    "world",
+    json.encode(world).replace(json.encode(world.dig.ice), json.encode(ice)),
+  )
+  tab
 }

@@ -1,5 +1,8 @@
+import json
 import test_tabs { BrowserTab, css, wait }
 import ./helpers { coat, color_of, open_game, open_last_evening, pass_night, salt, text_of }
+import ./rules/build { Build }
+import ./rules/world { Creature, Kin }
 
 with test_tabs
 
@@ -50,4 +53,17 @@ test "an empty pasture says how to fill it" {
   tab = open_game()
   tab.click("Pasture (0)")
   expect tab.is_visible("Nobody grazes here yet. Free Audla from the ice to begin the herd.")
+}
+
+test "in a herd of two, each button thaws the young of the creature that it names" {
+  tab = open_last_evening()
+  elder = Creature { kin: Kin { name: "Elder", hue: 0 }, build: Build(_ => 150) }
+  text = tab.stored(:local, "world") else panic("nothing was saved")
+  tab.store(:local, "world", text.replace(`"herd":[]`, `"herd":[` + json.encode(elder) + "]"))
+  pass_night(tab)
+  tab.click("Thaw Audla’s young")
+  expect text_of(tab, "#part-ears .size") == "300%"
+  tab.click("Pasture (2)")
+  tab.click("Thaw its young: Elder")
+  expect text_of(tab, "#part-ears .size") == "150%"
 }

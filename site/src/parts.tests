@@ -1,5 +1,8 @@
 import test_tabs { css, wait }
-import ./helpers { on_the_ears, open_game, pass_night, salt, text_of }
+import ./helpers { on_the_ears, open_game, open_with_ice, pass_night, salt, text_of }
+import ./rules/footprint { Footprint }
+import ./rules/ice { Ice }
+import ./rules/world { World }
 
 with test_tabs
 
@@ -10,6 +13,7 @@ test "the list follows the ears from frozen to full grown, and the tail that sha
   salt(tab, on_the_ears)
   pass_night(tab)
   expect text_of(tab, "#part-ears :is(.size, small)") == "160% | +60 next"
+  expect tab.attribute(css("#part-ears .fill"), "style") == "width: 32%;"
 
   salt(tab, [(35, 17), (35, 17), (34, 18), (34, 18), (33, 19)])
   pass_night(tab)
@@ -31,4 +35,11 @@ test "the page doesn't give away the morning while it's still night" {
   expect text_of(tab, "#hour") == "Morning 2"
   wait(2s)
   expect text_of(tab, "#hour") == "Evening 2"
+}
+
+test "a part that's a quarter clear says so, and doesn't grow" {
+  belly = Footprint(World().dig.sleeper).cells_of(:belly).sorted()
+  tab = open_with_ice(Ice(cell => if belly[..belly.size.ceil_div(4)].has(cell) { 0 } else { 50 }))
+  pass_night(tab)
+  expect text_of(tab, "#part-belly :is(.size, small)") == "100% | 25% clear"
 }
