@@ -75,6 +75,17 @@ pub fn Dig.pass_night(edit self) -> Night {
       or is_bare(part, result.ice(), Footprint(old @sleeper))
   }
 
+  // Nothing shrinks, and while the sleeper is held, no uncovered part misses a morning's growth.
+  claim every part: Part {
+    @sleeper.build.size_of(part) >= old @sleeper.build.size_of(part)
+  }
+
+  claim every part: Part {
+    if is_held(result.ice(), Footprint(old @sleeper)) and old @sleeper.next_growth(part) > 0 {
+      @sleeper.build.size_of(part) > old @sleeper.build.size_of(part)
+    }
+  }
+
   // A part comes to count as uncovered only by being bare, before the morning's growth or after it.
   claim every part: Part {
     if @sleeper.is_uncovered(part) and not old @sleeper.is_uncovered(part) {
