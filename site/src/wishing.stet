@@ -37,6 +37,11 @@ pub view Aim() {
         </span>
       }
     </div>
+    if wish.needs().any(need => need.is_limit and not need.is_met_by(game.shot.sleeper.build)) {
+      <small id="outgrown">
+        "Parts never shrink, so this needs another sleeper. Choose one in the pasture."
+      </small>
+    }
   } else {
     <p class="news">
       <b>"The world is whole. "</b>"The glacier is still full, so make what you like."

@@ -13,6 +13,11 @@ test "long ears grant the first wish once they walk free, and the next wish take
   expect text_of(tab, ".needs .success") == "Legs ≤ 130%"
   tab.click("Wishes (1/8)")
   expect text_of(tab, "#wish-hare p") == "Audla listens so hard that the moon comes out."
+
+  // An elk has small ears, and this young one was born with large ones.
+  expect tab.count(css("#outgrown")) == 0
+  tab.click("Aim for elk")
+  expect tab.count(css("#outgrown")) == 1
 }
 
 test "a chosen aim is marked on the gauges, and outlasts a reload" {
