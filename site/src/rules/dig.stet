@@ -8,6 +8,7 @@ import ./grid { Cell, columns }
 import ./hold { is_bare, is_held }
 import ./ice { Ice, max_thickness }
 import ./night { Night, lick_all_night }
+import ./overnight { ice_carries_over, licking_carries_on }
 import ./sleeper { Sleeper }
 import ./tongue { grains_in_a_pinch }
 
@@ -23,6 +24,10 @@ pub type Dig {
   pub readonly pinches: List<Cell>,
 }
   claim @pinches.size <= pinches_in_an_evening
+  // Between nights, nothing moves the tongue, wears the ice or changes the sleeper.
+  claim every method except [pass_night] {
+    @tongue == old @tongue and @ice == old @ice and @sleeper == old @sleeper
+  }
 
 pub Dig is Json
 
@@ -48,17 +53,29 @@ pub fn Dig.pinches_left(self) -> Int { pinches_in_an_evening - @pinches.size }
 // A pinch that would miss the ice isn't spent.
 pub fn Dig.sprinkle(edit self, cell: Cell) {
   claim identical(self, Dig { ..old self, pinches: @pinches })
+  claim if old @pinches.size < pinches_in_an_evening and @ice.covers(cell) {
+    @pinches == old @pinches + [cell]
+  } else {
+    @pinches == old @pinches
+  }
 
   if @pinches_left() > 0 and @ice.covers(cell) { @pinches.push(cell) }
 }
 
 pub fn Dig.take_back_pinch(edit self) {
   claim identical(self, Dig { ..old self, pinches: @pinches })
+  claim @pinches == (old @pinches)[..max(old @pinches.size - 1, 0)]
 
   _ = @pinches.pop()
 }
 
 pub fn Dig.salted_ice(self) -> Ice {
+  claim result.has_shape_of(@ice)
+  claim every cell: Cell {
+    laid = if @ice.covers(cell) { @pinches.count(pinch => pinch == cell) } else { 0 }
+    result.salt_at(cell) == @ice.salt_at(cell) + laid * grains_in_a_pinch
+  }
+
   var ice = @ice
   for cell in @pinches { ice.add_salt(cell, grains_in_a_pinch) }
   ice
@@ -66,7 +83,8 @@ pub fn Dig.salted_ice(self) -> Ice {
 
 // Goes on to the next evening, unless the sleeper comes free in the night.
 pub fn Dig.pass_night(edit self) -> Night {
-  claim result.ice_at_dusk == old @salted_ice() and result.tongue_at_dusk == old @tongue
+  claim licking_carries_on(old self, result, self)
+  claim ice_carries_over(result, self)
 
   // A part grows only if it was uncovered already, or if this night's licking has bared it.
   claim every part: Part {
@@ -113,6 +131,8 @@ pub fn Dig.pass_night(edit self) -> Night {
 
 // A warm part melts the ice that it grows into, except where that lies on a part that's asleep.
 fn thaw_new_growth(edit ice: Ice, sleeper: Sleeper, before: Footprint, after: Footprint) {
+  claim ice.is_left_over_from(old ice)
+
   for part in Part.all {
     for cell in after.cells_of(part) {
       is_warm = after.parts_at(cell).all(other => sleeper.is_uncovered(other))

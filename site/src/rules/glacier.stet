@@ -44,12 +44,12 @@ fn icy_neighbors(ice: Ice, cell: Cell) -> List<Cell> {
 // Takes away whatever has been cut off from the glacier, and returns those cells.
 pub fn drop_loose_ice(edit ice: Ice) -> List<Cell> {
   claim every cell: Cell { ice.covers(cell) == is_joined(old ice, cell) }
-  claim ice.is_worn_from(old ice)
+  claim ice.is_worn_from(old ice) and ice.is_left_over_from(old ice)
 
   joined = joined_cells(ice)
   loose = cells_where(cell => ice.covers(cell) and not joined.has(cell))
   for at, cell in loose {
-    invariant ice.is_worn_from(old ice)
+    invariant ice.is_left_over_from(old ice)
     invariant every other: Cell {
       ice.covers(other) == ((old ice).covers(other) and not loose[..at].has(other))
     }

@@ -32,6 +32,15 @@ pub spec fn Ice.is_worn_from(self, earlier: Ice) -> Bool {
   every cell: Cell { @thickness_at(cell) <= earlier.thickness_at(cell) }
 }
 
+// Each cell is either gone, or just as it was.
+pub spec fn Ice.is_left_over_from(self, earlier: Ice) -> Bool {
+  every cell: Cell {
+    if @covers(cell) {
+      @thickness_at(cell) == earlier.thickness_at(cell) and @salt_at(cell) == earlier.salt_at(cell)
+    }
+  }
+}
+
 pub fn Ice.salt_at(self, cell: Cell) -> Grains {
   claim result == 0 or @covers(cell)
 
