@@ -3,7 +3,7 @@ import json { Json }
 import ./block { freeze }
 import ./build { Build, Part }
 import ./footprint { Footprint }
-import ./glacier { drop_loose_ice, is_joined }
+import ./glacier { drop_loose_ice, has_no_loose_ice, is_joined }
 import ./grid { Cell, columns }
 import ./hold { is_bare, is_held }
 import ./ice { Ice, max_thickness }
@@ -85,6 +85,7 @@ pub fn Dig.salted_ice(self) -> Ice {
 pub fn Dig.pass_night(edit self) -> Night {
   claim licking_carries_on(old self, result, self)
   claim ice_carries_over(result, self)
+  claim if not old @is_free() { has_no_loose_ice(@ice) }
 
   // A part grows only if it was uncovered already, or if this night's licking has bared it.
   claim every part: Part {
@@ -131,7 +132,7 @@ pub fn Dig.pass_night(edit self) -> Night {
 
 // A warm part melts the ice that it grows into, except where that lies on a part that's asleep.
 fn thaw_new_growth(edit ice: Ice, sleeper: Sleeper, before: Footprint, after: Footprint) {
-  claim ice.is_left_over_from(old ice)
+  claim ice.is_left_over_from(old ice) and has_no_loose_ice(ice)
 
   for part in Part.all {
     for cell in after.cells_of(part) {

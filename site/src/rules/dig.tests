@@ -73,6 +73,21 @@ test "growth can free a sleeper, by melting through the last ice that holds it" 
   expect dig.is_free()
 }
 
+test "ice that a growing part cuts off falls that same morning" {
+  // A post stands in the tail's way, on a bar that runs from the belly to the glacier.
+  var dig = dig_in(Ice(cell => {
+    is_post = column_of(cell) == 38 and row_of(cell) <= 21
+    if is_post or (row_of(cell) == 21 and column_of(cell) >= 25) { 50 } else { 0 }
+  }))
+
+  for _ in 0..20 {
+    expect dig.pass_night().licks.is_empty()
+    expect dig.ice.covers(at(38, 0)) == every row in 0..=21 { dig.ice.covers(at(38, row)) }
+  }
+
+  expect not dig.ice.covers(at(38, 0)) and dig.ice.covers(at(38, 21))
+}
+
 test "salt that she has no time for is still there the next evening" {
   var ice = Ice(_ => 250)
   for cell in cells_where(cell => cell % 7 == 0) { ice.add_salt(cell, 6) }

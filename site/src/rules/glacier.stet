@@ -18,6 +18,12 @@ pub spec fn is_joined_within(ice: Ice, cell: Cell, steps: Int) -> Bool {
   }
 }
 
+pub spec fn has_no_loose_ice(ice: Ice) -> Bool {
+  every cell: Cell {
+    if ice.covers(cell) { is_joined(ice, cell) }
+  }
+}
+
 pub fn joined_cells(ice: Ice) -> Set<Cell> {
   claim every cell: Cell { result.has(cell) == is_joined(ice, cell) }
 
@@ -45,6 +51,7 @@ fn icy_neighbors(ice: Ice, cell: Cell) -> List<Cell> {
 pub fn drop_loose_ice(edit ice: Ice) -> List<Cell> {
   claim every cell: Cell { ice.covers(cell) == is_joined(old ice, cell) }
   claim ice.is_worn_from(old ice) and ice.is_left_over_from(old ice)
+  claim has_no_loose_ice(ice)
 
   joined = joined_cells(ice)
   loose = cells_where(cell => ice.covers(cell) and not joined.has(cell))
@@ -57,5 +64,6 @@ pub fn drop_loose_ice(edit ice: Ice) -> List<Cell> {
     ice.wear(cell, max_thickness)
   }
 
+  proof joined_ice_stays_joined(old ice, ice)
   loose
 }

@@ -1,7 +1,7 @@
 // What the ice has let go of, and what it still holds.
 import ./build { Part }
 import ./footprint { Footprint }
-import ./glacier { is_joined, joined_cells }
+import ./glacier { has_no_loose_ice, is_joined, joined_cells }
 import ./grid { Cell, cells_where, column_of, columns }
 import ./ice { Ice }
 
@@ -16,6 +16,11 @@ pub fn is_held(ice: Ice, footprint: Footprint) -> Bool {
 
 // How many of a part's cells still have ice on them.
 pub fn ice_on(part: Part, ice: Ice, footprint: Footprint) -> Int {
+  // The page gives a part a snowflake by this count, to say that the glacier still holds it.
+  claim if has_no_loose_ice(ice) {
+    (result > 0) == any cell in footprint.cells_of(part) { is_joined(ice, cell) }
+  }
+
   footprint.cells_of(part).count(cell => ice.covers(cell))
 }
 
@@ -34,6 +39,8 @@ pub fn is_bare(part: Part, ice: Ice, footprint: Footprint) -> Bool {
 // itself, or else those of a narrow bridge between it and the glacier. There are none while it's
 // held fast.
 pub fn last_holds(ice: Ice, footprint: Footprint) -> List<Cell> {
+  claim if has_no_loose_ice(ice) { every cell in result { is_joined(ice, cell) } }
+
   body = Part.all.flat_map(part => footprint.cells_of(part))
   touching = body.filter(cell => ice.covers(cell))
   if touching.size <= 24 { return touching }

@@ -1,5 +1,5 @@
 // Where the cow licks, and what a lick does to the ice.
-import ./glacier { drop_loose_ice }
+import ./glacier { drop_loose_ice, has_no_loose_ice }
 import ./grid { Cell, cell_at, cells_where, column_of, distance_squared, row_of }
 import ./ice { Grains, Ice }
 
@@ -51,6 +51,7 @@ pub type Lick {
   // The place that she aims at is the place that's licked, and no ice ever comes back.
   claim if @before.covers(@to) { @after.thickness_at(@to) < @before.thickness_at(@to) }
   claim @after.is_worn_from(@before)
+  claim has_no_loose_ice(@after)
 
 pub fn next_lick(before: Ice, from: Cell) -> Lick? {
   claim if result is some(lick) { lick.before == before and lick.from == from }

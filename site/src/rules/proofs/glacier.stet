@@ -55,3 +55,26 @@ proof fn finds_all_within(ice: Ice, found: [Cell], steps: Int) {
 
   if steps > 0 { finds_all_within(ice, found, steps - 1) }
 }
+
+// A chain to the glacier is made of joined ice, so it's still there once the loose ice has gone.
+proof fn joined_ice_stays_joined(before: Ice, after: Ice) {
+  require every cell: Cell { after.covers(cell) == is_joined(before, cell) }
+  claim has_no_loose_ice(after)
+
+  prove every steps: Size {
+    every cell: Cell {
+      if is_joined_within(before, cell, steps) { is_joined_within(after, cell, steps) }
+    }
+  } by {
+    stays_joined_within(before, after, steps)
+  }
+}
+
+proof fn stays_joined_within(before: Ice, after: Ice, steps: Size) {
+  require every cell: Cell { after.covers(cell) == is_joined(before, cell) }
+  claim every cell: Cell {
+    if is_joined_within(before, cell, steps) { is_joined_within(after, cell, steps) }
+  }
+
+  if steps > 0 { stays_joined_within(before, after, steps - 1) }
+}
