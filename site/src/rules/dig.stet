@@ -8,7 +8,9 @@ import ./grid { Cell, columns }
 import ./hold { is_bare, is_held }
 import ./ice { Ice, max_thickness }
 import ./night { Night, lick_all_night }
-import ./overnight { ice_carries_over, licking_carries_on }
+import ./overnight {
+  bare_parts_are_marked, ice_carries_over, licking_carries_on, warm_at_dawn, warm_parts_grow,
+}
 import ./sleeper { Sleeper }
 import ./tongue { grains_in_a_pinch }
 
@@ -86,6 +88,8 @@ pub fn Dig.pass_night(edit self) -> Night {
   claim licking_carries_on(old self, result, self)
   claim ice_carries_over(result, self)
   claim if not old @is_free() { has_no_loose_ice(@ice) }
+  claim bare_parts_are_marked(old self, result, self)
+  claim warm_parts_grow(old self, result, self)
 
   // A part grows only if it was uncovered already, or if this night's licking has bared it.
   claim every part: Part {
@@ -121,6 +125,7 @@ pub fn Dig.pass_night(edit self) -> Night {
   if not is_held(@ice, footprint) { return night }
 
   @sleeper.uncover(part => is_bare(part, night.ice(), footprint))
+  prove warm_at_dawn(old self, night) == Part.all.filter(part => @sleeper.is_uncovered(part))
   @sleeper = @sleeper.next_morning()
   grown = Footprint(@sleeper)
   thaw_new_growth(edit @ice, @sleeper, footprint, grown)

@@ -48,6 +48,24 @@ test "growth melts its own way, but never the ice on a sleeping part" {
   expect ice_on(:horns, dig.ice, footprint) == footprint.cells_of(:horns).size
 }
 
+test "a head that its neck pushes into the open wakes that morning, and grows on the next" {
+  neck = ordinary_footprint().cells_of(:neck)
+  head = ordinary_footprint().cells_of(:head)
+  var dig = dig_in(Ice(cell => {
+    is_in_ice = head.has(cell) or (column_of(cell) >= 20 and not neck.has(cell))
+    if is_in_ice { 50 } else { 0 }
+  }))
+
+  for _ in 0..5 { _ = dig.pass_night() }
+  expect not dig.sleeper.is_uncovered(:head)
+  _ = dig.pass_night()
+  expect dig.sleeper.uncovered_on(:head) == 7 and dig.sleeper.build.size_of(:head) == 100
+
+  // It shares the warmth with the ears, the horns, the snout and the neck.
+  _ = dig.pass_night()
+  expect dig.sleeper.uncovered_on(:head) == 7 and dig.sleeper.build.size_of(:head) == 112
+}
+
 test "sawing through the last bridge frees a sleeper that's still deep in ice, at once" {
   ice = Ice(cell => if column_of(cell) == 50 and row_of(cell) != 7 { 0 } else { 40 })
   var dig = Dig { ..dig_in(ice), tongue: at(50, 7) }

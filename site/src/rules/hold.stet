@@ -26,12 +26,18 @@ pub fn ice_on(part: Part, ice: Ice, footprint: Footprint) -> Int {
 
 // This rounds down, so it never shows 50 for a part that isn't bare.
 pub fn percent_clear(part: Part, ice: Ice, footprint: Footprint) -> Int {
+  claim 0 <= result <= 100 and (result >= 50) == is_bare(part, ice, footprint)
+
   cells = footprint.cells_of(part).size
   if cells == 0 { 100 } else { 100 * (cells - ice_on(part, ice, footprint)) / cells }
 }
 
 // A part counts as uncovered once at least half of it is clear.
 pub fn is_bare(part: Part, ice: Ice, footprint: Footprint) -> Bool {
+  spec cells = footprint.cells_of(part)
+  claim result
+    == (cells.count(cell => not ice.covers(cell)) >= cells.count(cell => ice.covers(cell)))
+
   2 * ice_on(part, ice, footprint) <= footprint.cells_of(part).size
 }
 
@@ -39,7 +45,9 @@ pub fn is_bare(part: Part, ice: Ice, footprint: Footprint) -> Bool {
 // itself, or else those of a narrow bridge between it and the glacier. There are none while it's
 // held fast.
 pub fn last_holds(ice: Ice, footprint: Footprint) -> List<Cell> {
-  claim if has_no_loose_ice(ice) { every cell in result { is_joined(ice, cell) } }
+  claim if has_no_loose_ice(ice) {
+    every cell in result { is_joined(ice, cell) }
+  }
 
   body = Part.all.flat_map(part => footprint.cells_of(part))
   touching = body.filter(cell => ice.covers(cell))

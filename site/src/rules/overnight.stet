@@ -1,6 +1,25 @@
 // What has to hold from one evening to the next. `Dig.pass_night` is proved to keep these rules.
+import ./build { Part }
 import ./dig { Dig }
+import ./footprint { Footprint }
+import ./hold { is_bare, is_held }
+import ./ice { Ice }
 import ./night { Night }
+import ./sleeper { has_shared_warmth }
+
+spec fn ice_at_dawn(night: Night) -> Ice { night.licks.last()?.after else night.ice_at_dusk }
+
+// There's no morning for a sleeper that the licking has freed.
+spec fn has_morning(evening: Dig, night: Night) -> Bool {
+  is_held(ice_at_dawn(night), Footprint(evening.sleeper))
+}
+
+pub spec fn warm_at_dawn(evening: Dig, night: Night) -> [Part] {
+  footprint = Footprint(evening.sleeper)
+  Part.all.filter(
+    part => evening.sleeper.is_uncovered(part) or is_bare(part, ice_at_dawn(night), footprint)
+  )
+}
 
 // She begins on the ice that the player salted, and from where her tongue was left. It's left where
 // her last lick ended, and no pinch is laid twice.
@@ -13,5 +32,31 @@ pub spec fn licking_carries_on(evening: Dig, night: Night, next: Dig) -> Bool {
 
 // Whatever ice there is the next evening is just as the last lick left it, salt and all.
 pub spec fn ice_carries_over(night: Night, next: Dig) -> Bool {
-  next.ice.is_left_over_from(night.licks.last()?.after else night.ice_at_dusk)
+  next.ice.is_left_over_from(ice_at_dawn(night))
+}
+
+// A part is marked as uncovered just when it's first bare, whether by the night's licking or by the
+// morning's growth. The mark has that day's date, and stays.
+pub spec fn bare_parts_are_marked(evening: Dig, night: Night, next: Dig) -> Bool {
+  (before, after) = (evening.sleeper, next.sleeper)
+  every part: Part {
+    if before.is_uncovered(part) or not has_morning(evening, night) {
+      after.uncovered_on(part) == before.uncovered_on(part)
+    } else if is_bare(part, ice_at_dawn(night), Footprint(before)) {
+      after.uncovered_on(part) == some(before.day)
+    } else if is_bare(part, next.ice, Footprint(after)) {
+      after.uncovered_on(part) == some(after.day)
+    } else {
+      not after.is_uncovered(part)
+    }
+  }
+}
+
+// A morning begins a new day, and grows the parts that are warm by then. Nothing else grows them.
+pub spec fn warm_parts_grow(evening: Dig, night: Night, next: Dig) -> Bool {
+  (before, after) = (evening.sleeper, next.sleeper)
+  if not has_morning(evening, night) { return after == before }
+  after.born == before.born
+    and after.day == before.day + 1
+    and has_shared_warmth(warm_at_dawn(evening, night), before.born, before.build, after.build)
 }

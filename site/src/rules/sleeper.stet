@@ -66,8 +66,20 @@ pub fn Sleeper.next_growth(self, part: Part) -> Int {
   min(share, full_size(@born, part) - @build.size_of(part))
 }
 
+// Each warm part gains an equal share of the warmth, up to its full size, and no other part
+// changes.
+pub spec fn has_shared_warmth(warm: [Part], born: Build, before: Build, after: Build) -> Bool {
+  opaque
+
+  every part: Part {
+    share = if warm.has(part) { warmth / warm.size } else { 0 }
+    after.size_of(part) == min(before.size_of(part) + share, full_size(born, part))
+  }
+}
+
 pub fn Sleeper.next_morning(self) -> Sleeper {
-  claim result.day == @day + 1
+  claim has_shared_warmth(Part.all.filter(part => @is_uncovered(part)), @born, @build, result.build)
+  claim result.day == @day + 1 and result.born == @born
   claim every part: Part {
     result.build.size_of(part) == @build.size_of(part) + @next_growth(part)
   }
