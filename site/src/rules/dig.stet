@@ -9,7 +9,8 @@ import ./hold { is_bare, is_held }
 import ./ice { Ice, max_thickness }
 import ./night { Night, lick_all_night }
 import ./overnight {
-  bare_parts_are_marked, ice_carries_over, licking_carries_on, warm_at_dawn, warm_parts_grow,
+  bare_parts_are_marked, ice_carries_over, has_thawed, melts, licking_carries_on,
+  only_growth_melts_ice, warm_at_dawn, warm_parts_grow,
 }
 import ./sleeper { Sleeper }
 import ./tongue { grains_in_a_pinch }
@@ -87,6 +88,7 @@ pub fn Dig.salted_ice(self) -> Ice {
 pub fn Dig.pass_night(edit self) -> Night {
   claim licking_carries_on(old self, result, self)
   claim ice_carries_over(result, self)
+  claim only_growth_melts_ice(old self, result, self)
   claim if not old @is_free() { has_no_loose_ice(@ice) }
   claim bare_parts_are_marked(old self, result, self)
   claim warm_parts_grow(old self, result, self)
@@ -138,9 +140,25 @@ pub fn Dig.pass_night(edit self) -> Night {
 // A warm part melts the ice that it grows into, except where that lies on a part that's asleep.
 fn thaw_new_growth(edit ice: Ice, sleeper: Sleeper, before: Footprint, after: Footprint) {
   claim ice.is_left_over_from(old ice) and has_no_loose_ice(ice)
+  spec warm = Part.all.filter(part => sleeper.is_uncovered(part))
+  claim has_thawed(old ice, ice, warm, before, after)
 
-  for part in Part.all {
-    for cell in after.cells_of(part) {
+  for done, part in Part.all {
+    invariant ice.is_left_over_from(old ice)
+    invariant every other: Cell {
+      is_melted = any earlier in Part.all[..done] { melts(earlier, other, warm, before, after) }
+      ice.covers(other) == ((old ice).covers(other) and not is_melted)
+    }
+
+    spec so_far = ice
+    for at, cell in after.cells_of(part) {
+      invariant ice.is_left_over_from(old ice)
+      invariant every other: Cell {
+        is_melted =
+          after.cells_of(part)[..at].has(other) and melts(part, other, warm, before, after)
+        ice.covers(other) == (so_far.covers(other) and not is_melted)
+      }
+
       is_warm = after.parts_at(cell).all(other => sleeper.is_uncovered(other))
       if is_warm and not before.cells_of(part).has(cell) { ice.wear(cell, max_thickness) }
     }

@@ -51,6 +51,8 @@ pub fn Footprint.new(sleeper: Sleeper) -> Footprint {
 pub fn Footprint.cells_of(self, part: Part) -> [Cell] { @cells[Int(part)] }
 
 pub fn Footprint.parts_at(self, cell: Cell) -> List<Part> {
+  claim every part: Part { result.has(part) == @cells_of(part).has(cell) }
+
   Part.all.filter(part => @cells_of(part).has(cell))
 }
 

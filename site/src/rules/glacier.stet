@@ -24,8 +24,19 @@ pub spec fn has_no_loose_ice(ice: Ice) -> Bool {
   }
 }
 
+// Whether ice at `cell` would have something to hang on to.
+pub spec fn has_support(ice: Ice, cell: Cell) -> Bool {
+  column_of(cell) == columns - 1
+    or any next: Cell { are_side_by_side(next, cell) and ice.covers(next) }
+}
+
 pub fn joined_cells(ice: Ice) -> Set<Cell> {
   claim every cell: Cell { result.has(cell) == is_joined(ice, cell) }
+  claim every cell in result {
+    every next: Cell {
+      if are_side_by_side(cell, next) and ice.covers(next) { result.has(next) }
+    }
+  }
 
   joined = graph.reachable(roots(ice), cell => icy_neighbors(ice, cell))
   proof finds_only_joined_ice(ice, joined.keys())
@@ -52,6 +63,9 @@ pub fn drop_loose_ice(edit ice: Ice) -> List<Cell> {
   claim every cell: Cell { ice.covers(cell) == is_joined(old ice, cell) }
   claim ice.is_worn_from(old ice) and ice.is_left_over_from(old ice)
   claim has_no_loose_ice(ice)
+  claim every cell: Cell {
+    if (old ice).covers(cell) and has_support(ice, cell) { ice.covers(cell) }
+  }
 
   joined = joined_cells(ice)
   loose = cells_where(cell => ice.covers(cell) and not joined.has(cell))

@@ -2,6 +2,8 @@
 import ./build { Part }
 import ./dig { Dig }
 import ./footprint { Footprint }
+import ./glacier { has_support }
+import ./grid { Cell }
 import ./hold { is_bare, is_held }
 import ./ice { Ice }
 import ./night { Night }
@@ -33,6 +35,50 @@ pub spec fn licking_carries_on(evening: Dig, night: Night, next: Dig) -> Bool {
 // Whatever ice there is the next evening is just as the last lick left it, salt and all.
 pub spec fn ice_carries_over(night: Night, next: Dig) -> Bool {
   next.ice.is_left_over_from(ice_at_dawn(night))
+}
+
+// Apart from the licks, ice goes only in the morning, as the parts grow.
+pub spec fn only_growth_melts_ice(evening: Dig, night: Night, next: Dig) -> Bool {
+  if not has_morning(evening, night) { return next.ice == ice_at_dawn(night) }
+  has_thawed(
+    ice_at_dawn(night),
+    next.ice,
+    warm_at_dawn(evening, night),
+    Footprint(evening.sleeper),
+    Footprint(next.sleeper),
+  )
+}
+
+// The cells that growth melts are gone, and any other is gone only if it has been cut off.
+pub spec fn has_thawed(
+  dawn: Ice,
+  ice: Ice,
+  warm: [Part],
+  before: Footprint,
+  after: Footprint,
+) -> Bool {
+  opaque
+
+  every cell: Cell {
+    if (any part in Part.all { melts(part, cell, warm, before, after) }) {
+      not ice.covers(cell)
+    } else {
+      if dawn.covers(cell) and has_support(ice, cell) { ice.covers(cell) }
+    }
+  }
+}
+
+// The part has newly come to this cell, and every part that's there is warm.
+pub spec fn melts(
+  part: Part,
+  cell: Cell,
+  warm: [Part],
+  before: Footprint,
+  after: Footprint,
+) -> Bool {
+  after.cells_of(part).has(cell) and not before.cells_of(part).has(cell) and every other: Part {
+    if after.cells_of(other).has(cell) { warm.has(other) }
+  }
 }
 
 // A part is marked as uncovered just when it's first bare, whether by the night's licking or by the
