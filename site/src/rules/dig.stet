@@ -10,7 +10,7 @@ import ./ice { Ice, max_thickness }
 import ./night { Night, lick_all_night }
 import ./overnight {
   bare_parts_are_marked, ice_carries_over, has_thawed, melts, licking_carries_on,
-  only_growth_melts_ice, warm_at_dawn, warm_parts_grow,
+  licking_stops_in_time, only_growth_melts_ice, warm_at_dawn, warm_parts_grow,
 }
 import ./sleeper { Sleeper }
 import ./tongue { grains_in_a_pinch }
@@ -34,9 +34,19 @@ pub type Dig {
 
 pub Dig is Json
 
+// It's the first evening, nothing has grown, and there's ice on every cell of the sleeper.
+pub spec fn Dig.is_untouched(self) -> Bool {
+  @sleeper.day == 1
+    and @sleeper.build == @sleeper.born
+    and @pinches.is_empty()
+    and every part: Part {
+      not @sleeper.is_uncovered(part)
+        and every cell in Footprint(@sleeper).cells_of(part) { @ice.covers(cell) }
+    }
+}
+
 pub fn Dig.new(born: Build, seed: Int) -> Dig {
-  claim result.sleeper.build == born
-  claim every part: Part { not result.sleeper.is_uncovered(part) }
+  claim result.sleeper.build == born and result.is_untouched()
 
   sleeper = Sleeper(born)
   Dig { ice: freeze(Footprint(sleeper), seed), sleeper, tongue: first_place_of_tongue, pinches: [] }
@@ -87,6 +97,7 @@ pub fn Dig.salted_ice(self) -> Ice {
 // Goes on to the next evening, unless the sleeper comes free in the night.
 pub fn Dig.pass_night(edit self) -> Night {
   claim licking_carries_on(old self, result, self)
+  claim licking_stops_in_time(old self, result)
   claim ice_carries_over(result, self)
   claim only_growth_melts_ice(old self, result, self)
   claim if not old @is_free() { has_no_loose_ice(@ice) }

@@ -28,6 +28,7 @@ pub fn Night.tongue(self) -> Cell { @licks.last()?.to else @tongue_at_dusk }
 
 pub fn lick_all_night(ice: Ice, tongue: Cell, footprint: Footprint) -> Night {
   claim result.ice_at_dusk == ice and result.tongue_at_dusk == tongue
+  claim result.licks.size <= licks_in_a_night
 
   // She stops as soon as the sleeper is free.
   claim every lick in result.licks { is_held(lick.before, footprint) }

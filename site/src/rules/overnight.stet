@@ -1,4 +1,5 @@
-// What has to hold from one evening to the next. `Dig.pass_night` is proved to keep these rules.
+// What has to hold from one evening to the next. `Dig.pass_night` is proved to keep these rules,
+// and so is `World.pass_night`, which is what the page calls.
 import ./build { Part }
 import ./dig { Dig }
 import ./footprint { Footprint }
@@ -6,7 +7,7 @@ import ./glacier { has_support }
 import ./grid { Cell }
 import ./hold { is_bare, is_held }
 import ./ice { Ice }
-import ./night { Night }
+import ./night { Night, licks_in_a_night }
 import ./sleeper { has_shared_warmth }
 
 spec fn ice_at_dawn(night: Night) -> Ice { night.licks.last()?.after else night.ice_at_dusk }
@@ -30,6 +31,15 @@ pub spec fn licking_carries_on(evening: Dig, night: Night, next: Dig) -> Bool {
     and night.tongue_at_dusk == evening.tongue
     and next.tongue == (night.licks.last()?.to else evening.tongue)
     and next.pinches.is_empty()
+}
+
+// She stops as soon as the sleeper is free, and otherwise only for the dawn or for want of salt.
+pub spec fn licking_stops_in_time(evening: Dig, night: Night) -> Bool {
+  footprint = Footprint(evening.sleeper)
+  is_out_of_salt = every cell: Cell { ice_at_dawn(night).salt_at(cell) == 0 }
+  (every lick in night.licks { is_held(lick.before, footprint) })
+    and night.licks.size <= licks_in_a_night
+    and (night.licks.size == licks_in_a_night or is_out_of_salt or not has_morning(evening, night))
 }
 
 // Whatever ice there is the next evening is just as the last lick left it, salt and all.

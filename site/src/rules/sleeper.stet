@@ -33,7 +33,7 @@ pub fn full_size(born: Build, part: Part) -> Percent {
 }
 
 pub fn Sleeper.new(born: Build) -> Sleeper {
-  claim result.build == born and result.day == 1
+  claim result.born == born and result.build == born and result.day == 1
   claim every part: Part { not result.is_uncovered(part) }
 
   Sleeper { born, build: born, day: 1, days_uncovered: List.filled(part_count, none) }

@@ -3,8 +3,10 @@ import json { Json }
 import random
 import ./build { Build, Part }
 import ./dig { Dig }
+import ./glacier { has_no_loose_ice }
 import ./grid { Cell }
 import ./night { Night }
+import ./overnight
 
 // The two lists' lengths have no common factor, so every pairing is used before any name repeats.
 const name_starts: List<Text> = [
@@ -18,12 +20,20 @@ pub data Kin { name: Text, hue: Int, generation: Int = 1, parent: Text? = none }
 pub data Creature { kin: Kin, build: Build }
 
 pub type World { pub readonly herd: List<Creature>, pub readonly kin: Kin, pub readonly dig: Dig }
+  // Only a night changes the herd.
+  claim every method except [pass_night] { @herd == old @herd }
+  // Until the player turns to another sleeper, only a night moves the tongue or changes the block.
+  claim every method except [pass_night, turn_to_young, turn_to_stranger] {
+    @dig.tongue == old @dig.tongue and @dig.ice == old @dig.ice and @dig.sleeper == old @dig.sleeper
+  }
 
 pub Kin is Json
 pub Creature is Json
 pub World is Json
 
 pub fn World.new() -> World {
+  claim result.herd.is_empty() and result.dig.is_untouched()
+
   World { herd: [], kin: Kin { name: name_for(0), hue: 24 }, dig: Dig(Build.ordinary(), 1) }
 }
 
@@ -38,6 +48,17 @@ pub fn World.take_back_pinch(edit self) { @dig.take_back_pinch() }
 // No night passes once the sleeper has left.
 pub fn World.pass_night(edit self) -> Night? {
   claim (result is none) == old @dig.is_free()
+  claim if result is none { identical(self, old self) }
+  claim @kin == old @kin
+  claim if result is some(night) {
+    overnight.licking_carries_on(old @dig, night, @dig)
+      and overnight.licking_stops_in_time(old @dig, night)
+      and overnight.ice_carries_over(night, @dig)
+      and overnight.only_growth_melts_ice(old @dig, night, @dig)
+      and has_no_loose_ice(@dig.ice)
+      and overnight.bare_parts_are_marked(old @dig, night, @dig)
+      and overnight.warm_parts_grow(old @dig, night, @dig)
+  }
 
   // The sleeper joins the herd just when it comes free, once, and at the size that it has grown to.
   claim if @dig.is_free() and not old @dig.is_free() {
@@ -58,7 +79,11 @@ pub fn World.pass_night(edit self) -> Night? {
 // Turns to the frozen young of the creature that's at `number` in the herd.
 pub fn World.turn_to_young(edit self, number: Int, seed: Int) {
   claim @herd == old @herd
-  claim if @herd.get(number) is some(parent) { @dig.sleeper.build == parent.build }
+  claim if @herd.get(number) is some(parent) {
+    @dig.sleeper.build == parent.build and @dig.is_untouched()
+  } else {
+    identical(self, old self)
+  }
 
   parent = @herd.get(number) else return
   @kin = Kin {
@@ -74,6 +99,7 @@ pub fn World.turn_to_young(edit self, number: Int, seed: Int) {
 // Turns to a stranger from the glacier, whose parts are all within a tenth of ordinary.
 pub fn World.turn_to_stranger(edit self, seed: Int) {
   claim @herd == old @herd
+  claim @dig.is_untouched()
 
   var dice = random.new(seed)
   sizes = Part.all.map(_ => 90 + 10 * dice.below(3))
