@@ -1,4 +1,4 @@
-import ./helpers { at }
+import ./helpers { at, grown_toward, odd_sleeper_count, odd_sleepers }
 
 test "an ordinary sleeper has its parts where you'd look for them" {
   footprint = Footprint(Sleeper(Build.ordinary()))
@@ -6,6 +6,37 @@ test "an ordinary sleeper has its parts where you'd look for them" {
   expect footprint.parts_at(at(18, 25)) == [:legs] and footprint.parts_at(at(30, 25)) == [:legs]
   expect footprint.parts_at(at(33, 19)) == [:tail]
   expect footprint.parts_at(at(24, 26)).is_empty()
+}
+
+// Measures from the middle of every cell to every disc, with none of the real code's shortcuts.
+fn plain_cells(sleeper: Sleeper) -> List<List<Cell>> {
+  bed = bed_for(sleeper.born)
+  limbs = figure_of(sleeper.build, frozen_pose).limbs
+  var shown = List.filled(9, List<Cell>()), touched = List.filled(9, List<Cell>())
+  for cell in 0..54 * 38 {
+    middle = xy(F64(cell % 54 * 12 + 6), F64(cell / 54 * 12 + 6))
+    here = limbs.filter(limb => limb.discs.any(disc => {
+      (bed.origin + disc.middle * bed.scale - middle).length() <= disc.radius * bed.scale + 6.0
+    }))
+
+    if here.last() is some(front) { shown[Int(front.part)].push(cell) }
+    for part in Set.of(here.map(limb => limb.part)) { touched[Int(part)].push(cell) }
+  }
+
+  List.filled_by(9, part => if shown[part].is_empty() { touched[part] } else { shown[part] })
+}
+
+fn agrees_with_plain_cells(sleeper: Sleeper) -> Bool {
+  footprint = Footprint(sleeper)
+  Part.all.map(part => footprint.cells_of(part).sorted()) == plain_cells(sleeper)
+}
+
+test "a part of any size has the cells where it's in front, each once" (born: Build, build: Build) {
+  expect agrees_with_plain_cells(grown_toward(born, build))
+}
+
+test "so do the parts of the oddest shapes" {
+  expect agrees_with_plain_cells(odd_sleepers()[each(0..odd_sleeper_count)])
 }
 
 test "a sleeper never grows into the glacier or the ground" (born: Build, grown: List<Part>) {
@@ -18,4 +49,11 @@ test "a sleeper never grows into the glacier or the ground" (born: Build, grown:
 test "every part of any newborn touches some cell" (born: Build) {
   footprint = Footprint(Sleeper(born))
   expect Part.all.all(part => not footprint.cells_of(part).is_empty())
+}
+
+test "nor does one whose parts are partly grown" (born: Build, build: Build) {
+  bed = bed_for(born)
+  figure = figure_of(grown_toward(born, build).build, frozen_pose)
+  corner = bed.origin + figure.bounds().high * bed.scale
+  expect corner.x < block_width - cell_size and corner.y < block_height
 }

@@ -1,5 +1,8 @@
+import json
+import ./build { Build, Part, Percent }
 import ./grid { Cell, cell_at, cells_where, column_of }
 import ./ice { Ice }
+import ./sleeper { Sleeper, full_size }
 
 pub fn at(column: Int, row: Int) -> Cell { cell_at(column, row) else panic("off the grid") }
 
@@ -7,4 +10,38 @@ pub fn at(column: Int, row: Int) -> Cell { cell_at(column, row) else panic("off 
 pub fn saw_line(ice: Ice) -> List<Cell> {
   left = cells_where(cell => column_of(cell) == 50 and ice.covers(cell))
   List.filled_by(16, pinch => left[(2 * pinch + 1) * left.size / 32])
+}
+
+// A sleeper on its second day, with all of its parts uncovered, and as near to `build` as it can
+// grow.
+pub fn grown_toward(born: Build, build: Build) -> Sleeper {
+  grown = Build(part => build.size_of(part).clamp(born.size_of(part), full_size(born, part)))
+  json.decode<Sleeper>(
+    `{"born":`
+      + json.encode(born)
+      + `,"build":`
+      + json.encode(grown)
+      + `,"day":2,"days_uncovered":[1,1,1,1,1,1,1,1,1]}`
+  )
+}
+
+pub fn large_in(parts: [Part], size: Percent) -> Build {
+  Build(part => if parts.has(part) { size } else { 100 })
+}
+
+pub const odd_sleeper_count = 6
+
+pub fn odd_sleepers() -> List<Sleeper> {
+  ordinary = Build.ordinary()
+  [
+    grown_toward(ordinary, ordinary),
+    // These grow out of the grid.
+    grown_toward(ordinary, large_in([:ears, :horns, :neck, :snout], 300)),
+    // This one's head and belly hide all but one cell of its neck.
+    grown_toward(ordinary, large_in([:belly, :head], 300)),
+    // These are born large. The second one's neck is wholly hidden.
+    grown_toward(large_in([:wings, :tail, :neck], 300), large_in([:wings, :tail, :legs], 450)),
+    grown_toward(large_in([:snout, :ears, :belly], 400), ordinary),
+    grown_toward(Build(_ => 300), Build(_ => 500)),
+  ]
 }
