@@ -1,4 +1,4 @@
-import ./helpers { at, grown_toward, odd_sleeper_count, odd_sleepers }
+import ./helpers { Oddity, at, grown_toward }
 
 test "an ordinary sleeper has its parts where you'd look for them" {
   footprint = Footprint(Sleeper(Build.ordinary()))
@@ -31,12 +31,14 @@ fn agrees_with_plain_cells(sleeper: Sleeper) -> Bool {
   Part.all.map(part => footprint.cells_of(part).sorted()) == plain_cells(sleeper)
 }
 
+expect agrees_with_plain_cells(Sleeper(Build.ordinary()))
+
 test "a part of any size has the cells where it's in front, each once" (born: Build, build: Build) {
   expect agrees_with_plain_cells(grown_toward(born, build))
 }
 
-test "so do the parts of the oddest shapes" {
-  expect agrees_with_plain_cells(odd_sleepers()[each(0..odd_sleeper_count)])
+test "so do the parts of the oddest shapes" (oddity: Oddity) {
+  expect agrees_with_plain_cells(oddity.sleeper())
 }
 
 test "a sleeper never grows into the glacier or the ground" (born: Build, grown: List<Part>) {

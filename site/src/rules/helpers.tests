@@ -25,23 +25,21 @@ pub fn grown_toward(born: Build, build: Build) -> Sleeper {
   )
 }
 
-pub fn large_in(parts: [Part], size: Percent) -> Build {
+fn large_in(parts: [Part], size: Percent) -> Build {
   Build(part => if parts.has(part) { size } else { 100 })
 }
 
-pub const odd_sleeper_count = 6
+// Shapes that try the edges. The stout one shows one cell of its neck, and the neckless one none.
+pub type Oddity = out_of_the_grid | stout | young_dragon | neckless | giant
 
-pub fn odd_sleepers() -> List<Sleeper> {
+pub fn Oddity.sleeper(self) -> Sleeper {
   ordinary = Build.ordinary()
-  [
-    grown_toward(ordinary, ordinary),
-    // These grow out of the grid.
-    grown_toward(ordinary, large_in([:ears, :horns, :neck, :snout], 300)),
-    // This one's head and belly hide all but one cell of its neck.
-    grown_toward(ordinary, large_in([:belly, :head], 300)),
-    // These are born large. The second one's neck is wholly hidden.
-    grown_toward(large_in([:wings, :tail, :neck], 300), large_in([:wings, :tail, :legs], 450)),
-    grown_toward(large_in([:snout, :ears, :belly], 400), ordinary),
-    grown_toward(Build(_ => 300), Build(_ => 500)),
-  ]
+  match self {
+    :out_of_the_grid => grown_toward(ordinary, large_in([:ears, :horns, :neck, :snout], 300))
+    :stout => grown_toward(ordinary, large_in([:belly, :head], 300))
+    :young_dragon =>
+      grown_toward(large_in([:wings, :tail, :neck], 300), large_in([:wings, :tail, :legs], 450))
+    :neckless => grown_toward(large_in([:snout, :ears, :belly], 400), ordinary)
+    :giant => grown_toward(Build(_ => 300), Build(_ => 500))
+  }
 }
