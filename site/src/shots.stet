@@ -27,8 +27,26 @@ pub fn Shot.is_night(self) -> Bool { @beat is :reaching | :lapping(_, _) }
 
 pub fn Shot.is_free(self) -> Bool { @beat is :leaving | :gone }
 
+spec fn shows(shot: Shot, ice: Ice, tongue: Cell, sleeper: Sleeper) -> Bool {
+  shot.is_night() and shot.ice == ice and shot.tongue == tongue and shot.sleeper == sleeper
+}
+
 // `sleeper` is as it was at dusk, and `after` is how the night turned out.
 pub fn shots_of(sleeper: Sleeper, night: Night, after: Dig) -> List<Shot> {
+  // Every lick is shown, in order, and the sleeper doesn't change while she's licking.
+  claim result.size >= 2 * night.licks.size
+  claim every at, lick in night.licks {
+    shows(result[2 * at], lick.before, lick.to, sleeper)
+      and shows(result[2 * at + 1], lick.after, lick.to, sleeper)
+  }
+
+  // The creature is seen to leave just when it's free, and only at the very end.
+  claim every at, shot in result {
+    shot.is_free() == (at == result.size - 1 and after.is_free())
+  }
+
+  claim if after.is_free() { not result.is_empty() }
+
   var shots = List<Shot>()
   for at, lick in night.licks {
     // She lingers over a good taste, and it takes her a moment to get her tongue out at first.
