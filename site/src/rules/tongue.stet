@@ -21,10 +21,33 @@ pub spec fn is_saltiest_in_reach(ice: Ice, from: Cell, cell: Cell) -> Bool {
   }
 }
 
-// Where the tongue goes next. Of equally salty places it takes the nearest, and with no salt in
-// reach it heads for the nearest that there is.
+// Of equally salty places she takes the nearest, and with no salt in reach she goes as near as she
+// can to the nearest that there is.
+pub spec fn is_nearest_choice(ice: Ice, from: Cell, cell: Cell) -> Bool {
+  if ice.salt_at(cell) > 0 {
+    return every other: Cell {
+      if ice.salt_at(other) == ice.salt_at(cell) {
+        distance_squared(from, cell) <= distance_squared(from, other)
+      }
+    }
+  }
+
+  any lure: Cell {
+    ice.salt_at(lure) > 0 and every other: Cell {
+      (if ice.salt_at(other) > 0 {
+        distance_squared(from, lure) <= distance_squared(from, other)
+      })
+        and (if is_in_reach(from, other) {
+          distance_squared(lure, cell) <= distance_squared(lure, other)
+        })
+    }
+  }
+}
+
+// Where the tongue goes next.
 pub fn aim(ice: Ice, from: Cell) -> Cell? {
   claim if result is some(cell) { is_saltiest_in_reach(ice, from, cell) }
+  claim if result is some(cell) { is_nearest_choice(ice, from, cell) }
 
   // She never gives up while there's salt left anywhere.
   claim (result is none) == every cell: Cell { ice.salt_at(cell) == 0 }
@@ -48,6 +71,7 @@ pub type Lick {
   pub readonly fallen: List<Cell>,
 }
   claim is_saltiest_in_reach(@before, @from, @to)
+  claim is_nearest_choice(@before, @from, @to)
   // The place that she aims at is the place that's licked, and no ice ever comes back.
   claim if @before.covers(@to) { @after.thickness_at(@to) < @before.thickness_at(@to) }
   claim @after.is_worn_from(@before)

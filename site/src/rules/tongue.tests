@@ -14,6 +14,12 @@ test "she prefers a saltier place to a nearer one, as far as her reach goes" {
   expect aim(ice, at(10, 10)) == at(17, 10)
 }
 
+test "her reach is a circle of seven cells, and doesn't wrap round the end of a row" {
+  // A circle of radius 7 holds 149 points of a grid, and a quarter of it holds 45.
+  expect cells_where(cell => is_in_reach(at(20, 20), cell)).size == 149
+  expect cells_where(cell => is_in_reach(at(53, 0), cell)).size == 45
+}
+
 test "of two equal tastes she takes the nearer" {
   expect aim(salted_slab([(at(6, 10), 6), (at(12, 10), 6)]), at(10, 10)) == at(12, 10)
 }
