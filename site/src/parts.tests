@@ -1,6 +1,7 @@
 import test_tabs { css, wait }
 import ./helpers { on_the_ears, open_game, open_with_ice, pass_night, salt, text_of }
 import ./rules/footprint { Footprint }
+import ./rules/grid { column_of, row_of }
 import ./rules/ice { Ice }
 import ./rules/world { World }
 
@@ -42,4 +43,17 @@ test "a part that's a quarter clear says so, and doesn't grow" {
   tab = open_with_ice(Ice(cell => if belly[..belly.size.ceil_div(4)].has(cell) { 0 } else { 50 }))
   pass_night(tab)
   expect text_of(tab, "#part-belly :is(.size, small)") == "100% | 25% clear"
+}
+
+test "one cell of ice gives a part a snowflake, and no other part has one" {
+  tab = open_with_ice(Ice(cell => if row_of(cell) == 17 and column_of(cell) >= 36 { 1 } else { 0 }))
+  expect tab.count(css(".held")) == 1 and tab.count(css("#part-tail .held")) == 1
+}
+
+test "at dawn, ears that are clear have no snowflake for the ice that they're about to grow into" {
+  ears = Footprint(World().dig.sleeper).cells_of(:ears).sorted()
+  tab = open_with_ice(Ice(cell => if ears.has(cell) { 0 } else { 50 }))
+  tab.click("Call the cow")
+  expect text_of(tab, "#hour, #part-ears :is(.size, small)") == "Morning 2 | 100% | 100% clear"
+  expect tab.count(css(".held")) == 8 and tab.count(css("#part-ears .held")) == 0
 }

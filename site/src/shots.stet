@@ -40,6 +40,15 @@ pub fn shots_of(sleeper: Sleeper, night: Night, after: Dig) -> List<Shot> {
       and shows(result[2 * at + 1], lick.after, lick.to, sleeper)
   }
 
+  // The dawn shows what the licks left, and all that follows shows how the morning turned out.
+  claim every shot in result[2 * night.licks.size..] {
+    if shot.beat == :dawn {
+      shot.ice == night.ice() and shot.sleeper == sleeper
+    } else {
+      shot.ice == after.salted_ice() and shot.sleeper == after.sleeper
+    }
+  }
+
   // The creature is seen to leave just when it's free, and only at the very end.
   claim every at, shot in result {
     shot.is_free() == (at == result.size - 1 and after.is_free())
