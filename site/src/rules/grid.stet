@@ -12,6 +12,8 @@ pub fn column_of(cell: Cell) -> Int { cell % columns }
 pub fn row_of(cell: Cell) -> Int { cell / columns }
 
 pub fn cell_at(column: Int, row: Int) -> Cell? {
+  claim if result is some(cell) { column_of(cell) == column and row_of(cell) == row }
+
   if 0 <= column < columns and 0 <= row < rows { row * columns + column } else { none }
 }
 

@@ -32,12 +32,14 @@ pub spec fn Ice.is_worn_from(self, earlier: Ice) -> Bool {
   every cell: Cell { @thickness_at(cell) <= earlier.thickness_at(cell) }
 }
 
+pub spec fn Ice.is_same_at(self, other: Ice, cell: Cell) -> Bool {
+  @thickness_at(cell) == other.thickness_at(cell) and @salt_at(cell) == other.salt_at(cell)
+}
+
 // Each cell is either gone, or just as it was.
 pub spec fn Ice.is_left_over_from(self, earlier: Ice) -> Bool {
   every cell: Cell {
-    if @covers(cell) {
-      @thickness_at(cell) == earlier.thickness_at(cell) and @salt_at(cell) == earlier.salt_at(cell)
-    }
+    if @covers(cell) { @is_same_at(earlier, cell) }
   }
 }
 
@@ -65,6 +67,11 @@ pub fn Ice.take_salt(edit self, cell: Cell, at_most: Grains) -> Grains {
 
 pub fn Ice.wear(edit self, cell: Cell, depth: Int) {
   require depth >= 0
+  claim @thickness_at(cell) == max(old @thickness_at(cell) - depth, 0)
+  claim every other: Cell { other == cell or @is_same_at(old self, other) }
+
+  // Salt stays where it lies for as long as there's ice under it.
+  claim if @covers(cell) { @salt == old @salt }
 
   if depth >= @thickness[cell] { @salt[cell] = 0 }
   @thickness[cell] = max(@thickness[cell] - depth, 0)

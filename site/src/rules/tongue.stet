@@ -1,5 +1,5 @@
 // Where the cow licks, and what a lick does to the ice.
-import ./glacier { drop_loose_ice, has_no_loose_ice }
+import ./glacier { drop_loose_ice, has_no_loose_ice, has_support }
 import ./grid { Cell, cell_at, cells_where, column_of, distance_squared, row_of }
 import ./ice { Grains, Ice }
 
@@ -59,6 +59,17 @@ pub fn aim(ice: Ice, from: Cell) -> Cell? {
     .max_by(cell => (ice.salt_at(cell), -distance_squared(lure, cell)))
 }
 
+// A lick's hollow, and the fan below it that brine can run into.
+pub spec fn is_near_lick(middle: Cell, cell: Cell) -> Bool {
+  across = (column_of(cell) - column_of(middle)).abs()
+  distance_squared(middle, cell) < hollow_radius_squared
+    or across <= row_of(cell) - row_of(middle) <= trickle_length
+}
+
+spec fn changes_only_near(middle: Cell, before: Ice, after: Ice) -> Bool {
+  every cell: Cell { is_near_lick(middle, cell) or after.is_same_at(before, cell) }
+}
+
 // One swing of the tongue, with the ice as she found it and as she left it. A swing that ends in
 // the air, on her way to salt that's far off, licks nothing.
 pub type Lick {
@@ -76,6 +87,12 @@ pub type Lick {
   claim if @before.covers(@to) { @after.thickness_at(@to) < @before.thickness_at(@to) }
   claim @after.is_worn_from(@before)
   claim has_no_loose_ice(@after)
+  // Away from the lick, the ice and its salt stay as they were, unless they've been cut off.
+  claim every cell: Cell {
+    if not is_near_lick(@to, cell) and (@after.covers(cell) or has_support(@after, cell)) {
+      @after.is_same_at(@before, cell)
+    }
+  }
 
 pub fn next_lick(before: Ice, from: Cell) -> Lick? {
   claim if result is some(lick) { lick.before == before and lick.from == from }
@@ -94,6 +111,7 @@ pub fn next_lick(before: Ice, from: Cell) -> Lick? {
 fn wear_hollow(edit ice: Ice, middle: Cell) -> Grains {
   require ice.covers(middle)
   claim ice.is_worn_from(old ice) and ice.thickness_at(middle) < (old ice).thickness_at(middle)
+  claim changes_only_near(middle, old ice, ice)
 
   var grains = ice.take_salt(middle, grains_in_a_pinch)
   for cell in cells_where(cell => 0 < distance_squared(middle, cell) <= 2) {
@@ -127,14 +145,21 @@ fn wear_hollow(edit ice: Ice, middle: Cell) -> Grains {
 // it drips off an edge first. Returns the cells that it ran over.
 fn run_brine(edit ice: Ice, source: Cell, grains: Grains) -> List<Cell> {
   claim ice.is_worn_from(old ice)
+  claim changes_only_near(source, old ice, ice)
 
   if grains == 0 { return [] }
   var trickle = List<Cell>(), at = source
   while trickle.size < trickle_length {
+    invariant ice.is_worn_from(old ice)
+    invariant changes_only_near(source, old ice, ice)
+    invariant (column_of(at) - column_of(source)).abs() <= trickle.size <= trickle_length
+    invariant row_of(at) == row_of(source) + trickle.size
+
     below = [0, -1, 1].filter_map(side => cell_at(column_of(at) + side, row_of(at) + 1))
     at = below.filter(cell => ice.covers(cell)).min_by(cell => ice.thickness_at(cell))
       else return trickle
     trickle.push(at)
+    prove is_near_lick(source, at)
     ice.wear(at, trickle_depth)
   }
 
