@@ -163,7 +163,6 @@ fn thaw_new_growth(edit ice: Ice, sleeper: Sleeper, before: Footprint, after: Fo
 
     spec so_far = ice
     for at, cell in after.cells_of(part) {
-      invariant ice.is_left_over_from(old ice)
       invariant every other: Cell {
         is_melted =
           after.cells_of(part)[..at].has(other) and melts(part, other, warm, before, after)

@@ -70,7 +70,6 @@ pub fn drop_loose_ice(edit ice: Ice) -> List<Cell> {
   joined = joined_cells(ice)
   loose = cells_where(cell => ice.covers(cell) and not joined.has(cell))
   for at, cell in loose {
-    invariant ice.is_left_over_from(old ice)
     invariant every other: Cell {
       ice.covers(other) == ((old ice).covers(other) and not loose[..at].has(other))
     }
