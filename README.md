@@ -26,42 +26,73 @@ The world is saved in the browser. Sound is off until you turn it on.
 
 ## The rules, and what's proved
 
+What's said of a night is proved of `World.pass_night`, which is the call that the page makes.
+
 **The cow always licks the saltiest surface her tongue can reach.** The block's face is a grid, and
 her reach is seven cells from where her tongue last was. With no salt in reach she heads for the
 nearest, and licks lightly wherever she lands on ice. With no salt anywhere, she rests.
 
-- Proved: every lick is in reach, and nothing in reach is saltier. If there's ice at that place it
-  gets thinner, and a lick never adds ice. Each lick starts from where the last one ended. She stops
-  only when the salt is gone, the creature is free, or she has made the night's 48 licks.
-- Only tested: how far she reaches, how ties are broken, the shape of a hollow and the brine's path.
+- Proved: every lick is in reach, and nothing in reach is saltier. Of equally salty places she takes
+  the nearest, and with none in reach she goes as near as she can to the nearest salt.
+- Proved: if there's ice at that place it gets thinner, and a lick never adds ice. Beyond its hollow
+  and the few rows below where brine can run, it changes no ice or salt but what it cuts off.
+- Proved: each lick starts from where the last one ended, from one night to the next too. A night
+  begins on the evening's ice, with each pinch laid once. She stops as soon as the creature is free,
+  and otherwise only when the salt is gone or she has made the night's 48 licks.
+- Only tested: that her reach is a circle of seven cells, the shape of a hollow, the brine's path,
+  and how much salt a lick takes or moves.
 
 **A body part grows only on days after it has been uncovered.** A part is uncovered once at least
 half of the cells where it shows are clear of ice. It then stays so, even if it's pushed under more.
+There's no morning for a creature that the night's licking frees, so that night marks and grows
+nothing.
 
-- Proved: a part that has grown was uncovered on an earlier day, and a night marks a part as
-  uncovered only if it's that clear. Each morning, every uncovered part grows unless it's full grown.
-  Nothing shrinks, and a new block covers every cell of its sleeper.
-- Only tested: that the test for "clear" is at exactly half, and how the warmth is shared out.
+- Proved: a part that has grown was uncovered on an earlier day. A part is marked as uncovered if,
+  and only if, it's half clear at dawn or after the morning's growth. The mark has that day's date,
+  and stays.
+- Proved: each morning, the parts that were uncovered by dawn get equal shares of the warmth, rounded
+  down and up to their full size. No other part grows, and nothing shrinks. Every new block has ice
+  on every cell of its sleeper.
+- Only tested: the figures for the warmth and the full size, and which cells a part has (see below).
 
 **A creature walks free exactly when none of its parts touches ice still joined to the glacier.** Ice
 is joined if a chain of icy cells, side by side, leads to the block's right edge. The ground doesn't
 count, and loose ice falls at once.
 
 - Proved: a creature counts as free if, and only if, no cell of any part has such a chain. It joins
-  the herd on the night that it comes free, once, at the size that it has grown to.
-- Only tested: which cells a part touches, which comes from the same shapes that are drawn; that a
-  creature never grows into the glacier itself; and that a new block starts out joined.
+  the herd on the night that it comes free, once, at the size that it has grown to. Nothing but a
+  night changes the herd.
+- Proved: no lick and no morning leaves any loose ice. The next evening's ice and salt are as the
+  last lick left them, less the cells that uncovered parts have grown into and the ice that this cut
+  off. Growth doesn't melt a cell that a sleeping part has.
+- Proved: where no ice is loose, the count behind a part's snowflake is above zero just when the part
+  touches joined ice, and the cells picked for yellow rings are all joined ice.
+- Only tested: that a new block has no loose ice and holds its sleeper; that a creature never grows
+  into the glacier or the ground; and which cells get the rings.
 
-It's also proved that a young one starts with its parent's proportions, and that turning to another
-sleeper leaves the herd as it was. The proofs are about calls that return, and don't rule out a panic.
+**A part's cells are the cells where it's drawn.** It has each cell whose middle it comes within half
+a cell of, unless a part in front does too. A part that's wholly hidden keeps all of its cells.
+
+- This is only tested, and the proofs above take the cells as given. Generated shapes, both grown and
+  inherited, are compared with a plain measure from every cell to every disc. Five odd shapes are
+  read back from the canvas cell by cell, but for the block's rim and one corner.
+
+It's also proved that a young one starts with its parent's proportions, and that the replay's list of
+shots has every lick in order, with the sleeper as it was at dusk, and ends with it leaving just when
+it's free. The proofs are about calls that return, and don't rule out a panic. They stop at the
+views, and at `game.stet`, which hands them the world and the shots.
+
+A saved world is checked as it's loaded, and refused if a part has grown without being uncovered. It
+isn't checked for loose ice, which would fall in the next night.
 
 Everything else is only tested: the controls, the figures in the panel, saving, two tabs at once, and
-that each wish can be granted by play. Tests read some pixels of the canvas, and the rest of the
+that each wish can be granted by play. Tests read some other pixels of the canvas, and the rest of the
 picture was checked by eye. The sounds are tested to run, but nobody has listened to them.
 
 ## The code
 
 - `site/src/rules/` has the rules, with no vars or views. Start at `dig.stet`.
+  `overnight.stet` states what has to hold from one evening to the next.
 - `site/src/game.stet` has the state. A night is settled and saved at once, and `shots.stet` cuts it
   into a replay.
 - `site/src/paint/` draws the canvas, and the other files in `site/src/` are the views.
