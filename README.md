@@ -26,7 +26,7 @@ The world is saved in the browser. Sound is off until you turn it on.
 
 ## The rules, and what's proved
 
-What's said of a night is proved of `World.pass_night`, which is the call that the page makes.
+The proofs about a night reach as far as `World.pass_night`, which is the call that the page makes.
 
 **The cow always licks the saltiest surface her tongue can reach.** The block's face is a grid, and
 her reach is seven cells from where her tongue last was. With no salt in reach she heads for the
