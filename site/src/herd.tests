@@ -2,7 +2,7 @@ import json
 import test_tabs { BrowserTab, css, wait }
 import ./helpers { coat, color_of, open_game, open_last_evening, pass_night, salt, text_of }
 import ./rules/build { Build }
-import ./rules/world { Creature, Kin }
+import ./rules/world { Creature, Kin, World }
 
 with test_tabs
 
@@ -66,4 +66,44 @@ test "in a herd of two, each button thaws the young of the creature that it name
   tab.click("Pasture (2)")
   tab.click("Thaw its young: Elder")
   expect text_of(tab, "#part-ears .size") == "150%"
+}
+
+test "a yes to leaving one sleeper doesn't give up the next, which another tab has begun" {
+  set_time_limit(120s)
+  (tab, other) = (open_last_evening(), open_game())
+  tab.click("Pasture (0)")
+  tab.click("Find a stranger in the glacier")
+  expect tab.is_visible("Leave Audla in the ice?")
+  pass_night(other)
+  other.click("Thaw Audla’s young")
+  pass_night(other)
+  tab.click("Leave it")
+  expect text_of(other, "#hour, #sleeper small") == "Evening 2 | Young of Audla, generation 2"
+
+  expect tab.is_visible("Leave Brimri in the ice?")
+  wait(1s)
+  tab.click("Leave it")
+  expect text_of(other, "#hour, #sleeper small") == "Evening 1 | Born of the glacier"
+}
+
+test "a tab that hasn't heard of the next dig doesn't thaw another over it" {
+  set_time_limit(120s)
+  tab = open_last_evening()
+  pass_night(tab)
+  var world = json.decode<World>(tab.stored(:local, "world") else panic("nothing was saved"))
+  world.turn_to_young(0, 7)
+  _ = world.pass_night()
+  tab.store(:local, "world", json.encode(world), is_heard: false)
+  tab.click(each("Thaw a stranger", "Thaw Audla’s young"))
+  expect text_of(tab, "#hour, #sleeper small") == "Evening 2 | Young of Audla, generation 2"
+}
+
+test "a creature that's already free isn't said to be left in the ice" {
+  tab = open_last_evening()
+  tab.click("Call the cow")
+  tab.click("Pasture (0)")
+  tab.click("Find a stranger in the glacier")
+  expect not tab.is_visible("Leave Audla in the ice?")
+  expect text_of(tab, "#hour, #sleeper h2") == "Evening 1 | Brimri"
+    and tab.is_visible("Pasture (1)")
 }
