@@ -76,9 +76,15 @@ pub fn World.pass_night(edit self) -> Night? {
   night
 }
 
+// Turning away from `dig` would lose salt or nights that the player hasn't agreed to give up.
+spec fn would_lose_work(dig: Dig, given_up: Dig?) -> Bool {
+  (dig.sleeper.day > 1 or not dig.pinches.is_empty()) and not dig.is_free() and given_up != dig
+}
+
 // Turns to the frozen young of the creature that's at `number` in the herd.
-pub fn World.turn_to_young(edit self, number: Int, seed: Int) {
+pub fn World.turn_to_young(edit self, number: Int, seed: Int, given_up: Dig? = none) {
   claim @herd == old @herd
+  claim if would_lose_work(old @dig, given_up) { identical(self, old self) }
   claim if @herd.get(number) is some(parent) {
     @dig.sleeper.build == parent.build and @dig.is_untouched()
   } else {
@@ -97,8 +103,9 @@ pub fn World.turn_to_young(edit self, number: Int, seed: Int) {
 }
 
 // Turns to a stranger from the glacier, whose parts are all within a tenth of ordinary.
-pub fn World.turn_to_stranger(edit self, seed: Int) {
+pub fn World.turn_to_stranger(edit self, seed: Int, given_up: Dig? = none) {
   claim @herd == old @herd
+  claim if would_lose_work(old @dig, given_up) { identical(self, old self) }
   claim @dig.is_untouched()
 
   var dice = random.new(seed)
