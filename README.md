@@ -77,6 +77,12 @@ a cell of, unless a part in front does too. A part that's wholly hidden keeps al
   inherited, are compared with a plain measure from every cell to every disc. Five odd shapes are
   read back from the canvas cell by cell, but for the block's rim and one corner.
 
+**A dig isn't thrown away without a yes.**
+
+- Proved: a sleeper that's still in the ice, and has had salt or a night, is replaced only if that
+  very dig was given up, just as it stands.
+- Only tested: that the page asks first, and asks afresh if another tab has moved on meanwhile.
+
 It's also proved that a young one starts with its parent's proportions, and that the replay's list of
 shots has every lick in order, with the sleeper as it was at dusk, and ends with it leaving just when
 it's free. The proofs are about calls that return, and don't rule out a panic. They stop at the

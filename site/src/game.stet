@@ -1,5 +1,6 @@
 // The state of the game, and all that the player can do to it.
 import storage
+import ./rules/dig { Dig }
 import ./rules/footprint { Footprint }
 import ./rules/grid { Cell }
 import ./rules/world { World }
@@ -18,8 +19,6 @@ live shown_sleeper = @shot.sleeper
 pub live footprint = Footprint(@shown_sleeper)
 pub live is_playing = @playing is not none
 pub live is_evening = @shot.beat == :evening
-
-pub live has_begun = not @shot.is_free() and (@dig.sleeper.day > 1 or not @dig.pinches.is_empty())
 
 // This leaves out a creature that's free already, but hasn't yet been seen to leave the ice.
 pub live herd = if @is_free and not @shot.is_free() {
@@ -50,13 +49,17 @@ pub action call_the_cow() {
   @playing = none
 }
 
-// Turns to the young of the herd's creature at `parent`, or else to a stranger.
-pub fn turn_to(parent: Int?) {
-  skip_ahead()
+// Turns to the young of the herd's creature at `parent`, or else to a stranger. Returns false if
+// that would lose work on any dig but `given_up`.
+pub fn turn_to(parent: Int?, given_up: Dig? = none) -> ignorable Bool {
   seed = Random.below(1_000_000)
-  @saved.change(it => {
-    if parent is some(number) { it.turn_to_young(number, seed) } else { it.turn_to_stranger(seed) }
+  has_turned = @saved.change(it => match parent {
+    some(number) => it.turn_to_young(number, seed, given_up: given_up)
+    none => it.turn_to_stranger(seed, given_up: given_up)
   })
+
+  if has_turned { skip_ahead() }
+  has_turned
 }
 
 pub fn skip_ahead() {

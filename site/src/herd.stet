@@ -2,6 +2,7 @@
 import widgets/dialog
 import ./game
 import ./portrait { Portrait }
+import ./rules/dig { Dig }
 import ./story { descent_of, features_of }
 
 pub view WhoIsNext() {
@@ -15,7 +16,10 @@ pub view WhoIsNext() {
 
 pub view Pasture(on.close) {
   fn choose(parent: Int?) {
-    if game.has_begun {
+    // Another tab may move on while the question is open, and then it has to be asked afresh.
+    var given_up: Dig? = none
+    while not game.turn_to(parent, given_up: given_up) {
+      given_up = game.dig
       is_sure = await dialog.confirm(
         "Leave {game.world.kin.name} in the ice?",
         detail: "The licking so far, and all that has grown, will be lost.",
@@ -25,7 +29,6 @@ pub view Pasture(on.close) {
       if not is_sure { return }
     }
 
-    game.turn_to(parent)
     await on.close()
   }
 

@@ -61,6 +61,11 @@ pub fn Dig.is_free(self) -> Bool {
   not is_held(@ice, Footprint(@sleeper))
 }
 
+// Whether the player has put salt or nights into a sleeper that's still in the ice.
+pub fn Dig.has_begun(self) -> Bool {
+  (@sleeper.day > 1 or not @pinches.is_empty()) and not @is_free()
+}
+
 pub fn Dig.pinches_left(self) -> Int { pinches_in_an_evening - @pinches.size }
 
 // A pinch that would miss the ice isn't spent.

@@ -81,17 +81,25 @@ spec fn would_lose_work(dig: Dig, given_up: Dig?) -> Bool {
   (dig.sleeper.day > 1 or not dig.pinches.is_empty()) and not dig.is_free() and given_up != dig
 }
 
-// Turns to the frozen young of the creature that's at `number` in the herd.
-pub fn World.turn_to_young(edit self, number: Int, seed: Int, given_up: Dig? = none) {
+// Turns to the frozen young of the creature that's at `number` in the herd. Returns false if that
+// would lose work on any dig but `given_up`.
+pub fn World.turn_to_young(
+  edit self,
+  number: Int,
+  seed: Int,
+  given_up: Dig? = none,
+) -> ignorable Bool {
   claim @herd == old @herd
   claim if would_lose_work(old @dig, given_up) { identical(self, old self) }
-  claim if @herd.get(number) is some(parent) {
+  claim result == not would_lose_work(old @dig, given_up)
+  claim if result and @herd.get(number) is some(parent) {
     @dig.sleeper.build == parent.build and @dig.is_untouched()
   } else {
     identical(self, old self)
   }
 
-  parent = @herd.get(number) else return
+  if @dig.has_begun() and given_up != @dig { return false }
+  parent = @herd.get(number) else return true
   @kin = Kin {
     name: name_for(@herd.size),
     hue: (parent.kin.hue + seed.floor_mod(41) - 20).floor_mod(360),
@@ -100,18 +108,23 @@ pub fn World.turn_to_young(edit self, number: Int, seed: Int, given_up: Dig? = n
   }
 
   @dig = Dig(parent.build, seed)
+  true
 }
 
-// Turns to a stranger from the glacier, whose parts are all within a tenth of ordinary.
-pub fn World.turn_to_stranger(edit self, seed: Int, given_up: Dig? = none) {
+// Turns to a stranger from the glacier, whose parts are all within a tenth of ordinary. Returns
+// false if that would lose work on any dig but `given_up`.
+pub fn World.turn_to_stranger(edit self, seed: Int, given_up: Dig? = none) -> ignorable Bool {
   claim @herd == old @herd
   claim if would_lose_work(old @dig, given_up) { identical(self, old self) }
-  claim @dig.is_untouched()
+  claim result == not would_lose_work(old @dig, given_up)
+  claim if result { @dig.is_untouched() }
 
+  if @dig.has_begun() and given_up != @dig { return false }
   var dice = random.new(seed)
   sizes = Part.all.map(_ => 90 + 10 * dice.below(3))
 
   // A blue coat wouldn't show through the ice.
   @kin = Kin { name: name_for(@herd.size), hue: (265 + dice.below(150)) % 360 }
   @dig = Dig(Build(part => sizes[Int(part)]), seed)
+  true
 }
