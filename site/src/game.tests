@@ -1,5 +1,7 @@
+import json
 import test_tabs { wait }
 import ./helpers { on_the_ears, open_game, open_last_evening, salt, text_of }
+import ./rules/helpers as rule_helpers { at }
 
 with test_tabs
 
@@ -38,4 +40,17 @@ test "a save in which a frozen part has grown is refused, and the world starts a
 test "the page stands up to random clicks, keys and reloads" {
   set_time_limit(180s)
   open_last_evening().run_random_steps(40)
+}
+
+test "a night plays to its end in a tab that hadn't yet heard of another tab's evening" {
+  set_time_limit(120s)
+  tab = open_game()
+  var newer = World()
+  _ = newer.pass_night()
+  newer.sprinkle(at(9, 7))
+  tab.store(:local, "world", json.encode(newer), is_heard: false)
+  tab.click("Call the cow")
+  at_first = text_of(tab, "#hour")
+  wait(5s)
+  expect (at_first, text_of(tab, "#hour")) == ("Night 2", "Evening 3")
 }
