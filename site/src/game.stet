@@ -9,6 +9,9 @@ import ./shots { Shot, shots_of }
 live saved = storage.slot("world", World(), on.outside_change: skip_ahead())
 var playing: Shot? = none
 
+// The page is never left on a shot of a replay that has stopped.
+tested claim @playing is none or call_the_cow.running
+
 pub live world = @saved.value
 pub live dig = @world.dig
 live is_free = @dig.is_free()

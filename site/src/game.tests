@@ -1,7 +1,7 @@
 import json
-import test_tabs { wait }
+import test_tabs { becomes_true, css, wait }
 import ./helpers { on_the_ears, open_game, open_last_evening, salt, text_of }
-import ./rules/helpers as rule_helpers { at }
+import ./rules/helpers as rule_helpers { at, saw_line }
 
 with test_tabs
 
@@ -16,6 +16,7 @@ test "salt outlasts a reload, and a reload in the night neither loses it nor rep
 }
 
 test "two tabs share one evening's salt, and one stops its replay when the other moves on" {
+  set_time_limit(120s)
   (first, second) = (open_game(), open_game())
   salt(first, [(45, 10)])
   salt(second, [(45, 20)])
@@ -53,4 +54,26 @@ test "a night plays to its end in a tab that hadn't yet heard of another tab's e
   at_first = text_of(tab, "#hour")
   wait(5s)
   expect (at_first, text_of(tab, "#hour")) == ("Night 2", "Evening 3")
+}
+
+test "whatever a tab has missed, its next move leaves it showing the saved world" {
+  set_time_limit(120s)
+  var newer = World()
+  match each("salt", "stranger", "freed") {
+    "salt" => newer.sprinkle(at(45, 10))
+    "stranger" => newer.turn_to_stranger(3)
+    else => while not newer.dig.is_free() {
+      for cell in saw_line(newer.dig.ice) { newer.sprinkle(cell) }
+      _ = newer.pass_night()
+    }
+  }
+
+  tab = open_game()
+  tab.store(:local, "world", json.encode(newer), is_heard: false)
+  tab.focus(css("#stage"))
+  tab.press(each("space", "u", "c"))
+  expect becomes_true(10s, () => not tab.is_visible("Skip"))
+  shown = text_of(tab, "aside")
+  tab.reload()
+  expect shown == text_of(tab, "aside")
 }
