@@ -10,7 +10,7 @@ live saved = storage.slot("world", World(), on.outside_change: skip_ahead())
 var playing: Shot? = none
 
 // The page is never left on a shot of a replay that has stopped.
-tested claim @playing is none or call_the_cow.running
+tested claim @playing is none or replay.running
 
 pub live world = @saved.value
 pub live dig = @world.dig
@@ -38,13 +38,22 @@ pub fn take_back_pinch() {
   if @is_evening { @saved.change(it => it.take_back_pinch()) }
 }
 
-pub action call_the_cow() {
-  skip if running
-
+// The night is saved before the replay starts, because saving can bring news from another tab, and
+// that stops any replay.
+pub fn call_the_cow() {
   if not @is_evening { return }
-  sleeper = copy @dig.sleeper
-  night = @saved.change(it => it.pass_night()) else return
-  for next in shots_of(sleeper, night, @dig) {
+  shots = @saved.change(it => {
+    sleeper = copy it.dig.sleeper
+    it.pass_night().map(night => shots_of(sleeper, night, it.dig))
+  })
+
+  replay(shots else return)
+}
+
+action replay(shots: List<Shot>) {
+  restart if running
+
+  for next in shots {
     @playing = next
     await sleep(next.duration)
   }
@@ -66,6 +75,6 @@ pub fn turn_to(parent: Int?, given_up: Dig? = none) -> ignorable Bool {
 }
 
 pub fn skip_ahead() {
-  call_the_cow.stop()
+  replay.stop()
   @playing = none
 }
