@@ -68,7 +68,8 @@ count, and loose ice falls at once.
 - Proved: where no ice is loose, the count behind a part's snowflake is above zero just when the part
   touches joined ice, and the cells picked for yellow rings are all joined ice.
 - Only tested: that a new block has no loose ice and holds its sleeper; that a creature never grows
-  into the glacier or the ground; and which cells get the rings.
+  into the glacier or the ground; and which cells get the rings. Those are the last two dozen
+  or so on the creature, or else the fewest that would free it, if that's no more than six.
 
 **A part's cells are the cells where it's drawn.** It has each cell whose middle it comes within half
 a cell of, unless a part in front does too. A part that's wholly hidden keeps all of its cells.

@@ -1,8 +1,9 @@
 // What the ice has let go of, and what it still holds.
+import ./bridge { narrow_bridge }
 import ./build { Part }
 import ./footprint { Footprint }
 import ./glacier { has_no_loose_ice, is_joined, joined_cells }
-import ./grid { Cell, cells_where, column_of, columns }
+import ./grid { Cell }
 import ./ice { Ice }
 
 pub fn is_held(ice: Ice, footprint: Footprint) -> Bool {
@@ -51,12 +52,5 @@ pub fn last_holds(ice: Ice, footprint: Footprint) -> List<Cell> {
 
   body = Part.all.flat_map(part => footprint.cells_of(part))
   touching = body.filter(cell => ice.covers(cell))
-  if touching.size <= 24 { return touching }
-
-  tail_end = body.map(cell => column_of(cell)).max() else 0
-  behind = cells_where(cell => column_of(cell) > tail_end and ice.covers(cell))
-  bridges = List
-    .filled_by(columns, column => behind.filter(cell => column_of(cell) == column))
-    .filter(bridge => 0 < bridge.size <= 6)
-  bridges.min_by(bridge => bridge.size) else []
+  if touching.size <= 24 { touching } else { narrow_bridge(ice, touching) }
 }

@@ -1,5 +1,5 @@
 import ./build { Build }
-import ./grid { row_of, rows }
+import ./grid { column_of, row_of, rows }
 import ./helpers { at }
 import ./sleeper { Sleeper }
 
