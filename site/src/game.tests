@@ -38,6 +38,19 @@ test "a save in which a frozen part has grown is refused, and the world starts a
   expect text_of(tab, "#salt-left, #part-ears .size") == "16 pinches | 100%"
 }
 
+test "the player is told when the saved world can't be read, and its text is kept" {
+  set_time_limit(120s)
+  tab = open_game()
+  salt(tab, [(45, 10)])
+  expect tab.count(css("#unreadable")) == 0
+  text = tab.stored(:local, "world") else panic("nothing was saved")
+  tab.store(:local, "world", text[..text.size / 2])
+  tab.reload()
+  expect tab.is_visible(css("#unreadable"))
+  salt(tab, [(45, 10)])
+  expect tab.stored(:local, "world.unread") == text[..text.size / 2]
+}
+
 test "the page stands up to random clicks, keys and reloads" {
   set_time_limit(180s)
   open_last_evening().run_random_steps(40)
