@@ -89,8 +89,10 @@ shots has every lick in order, with the sleeper as it was at dusk, and ends with
 it's free. The proofs are about calls that return, and don't rule out a panic. They stop at the
 views, and at `game.stet`, which hands them the world and the shots.
 
-A saved world is checked as it's loaded, and refused if a part has grown without being uncovered. It
-isn't checked for loose ice, which would fall in the next night.
+A saved world is checked as it's loaded, and refused if it's damaged, or a part has grown without
+being uncovered. The page then says so and starts a new world, whose first save moves the old text to
+the storage key `world.unread`. A save that's edited by hand isn't checked for loose ice, which shows
+snowflakes until it falls in the next night. Nor is it checked that a free creature is in the herd.
 
 Everything else is only tested: the controls, the figures in the panel, saving, two tabs at once, and
 that each wish can be granted by play. Tests read some other pixels of the canvas, and the rest of the

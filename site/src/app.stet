@@ -45,6 +45,12 @@ view Page() {
     </div>
     <aside>
       <h1>"Licked Out of the Ice"</h1>
+      if game.is_save_unreadable {
+        <section id="unreadable" role="alert">
+          <h2>"Your saved world couldn’t be read"</h2>
+          <p>"This is a new one, and playing it will replace the old."</p>
+        </section>
+      }
       <section>
         <h2 id="hour">{hour_of(game.shot)}</h2>
         <p id="narration" role="status">{narration_of(game.shot)}</p>

@@ -12,6 +12,7 @@ var playing: Shot? = none
 // The page is never left on a shot of a replay that has stopped.
 tested claim @playing is none or replay.running
 
+pub live is_save_unreadable = @saved.is_unreadable
 pub live world = @saved.value
 pub live dig = @world.dig
 live is_free = @dig.is_free()
