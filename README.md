@@ -11,6 +11,13 @@ one has been tried only in Chromium.
     stet test           # the page's tests need Chromium
     stet prove
 
+## Open questions
+
+- A browser that's killed can lose its last minute of saves. Is that worth moving the world to
+  storage that outlasts a crash?
+- Should a save that's edited by hand be refused if it has loose ice, or a free creature that isn't
+  in the herd? Play can't make either, and today both are loaded as they are.
+
 ## How to play
 
 - **Tap or drag on the ice** to sprinkle up to 16 pinches, and **call the cow**. From the keyboard,
@@ -64,7 +71,8 @@ count, and loose ice falls at once.
   night changes the herd.
 - Proved: no lick and no morning leaves any loose ice. The next evening's ice and salt are as the
   last lick left them, less the cells that uncovered parts have grown into and the ice that this cut
-  off. Growth doesn't melt a cell that a sleeping part has.
+  off. Growth doesn't melt a cell that a sleeping part has afterward, though it does melt those that
+  a warm part takes over by growing in front.
 - Proved: where no ice is loose, the count behind a part's snowflake is above zero just when the part
   touches joined ice, and the cells picked for yellow rings are all joined ice.
 - Only tested: that a new block has no loose ice and holds its sleeper; that a creature never grows
@@ -73,6 +81,7 @@ count, and loose ice falls at once.
 
 **A part's cells are the cells where it's drawn.** It has each cell whose middle it comes within half
 a cell of, unless a part in front does too. A part that's wholly hidden keeps all of its cells.
+Whatever sticks out beyond the grid isn't counted.
 
 - This is only tested, and the proofs above take the cells as given. Generated shapes, both grown and
   inherited, are compared with a plain measure from every cell to every disc. Five odd shapes are
@@ -91,8 +100,8 @@ views, and at `game.stet`, which hands them the world and the shots.
 
 A saved world is checked as it's loaded, and refused if it's damaged, or a part has grown without
 being uncovered. The page then says so and starts a new world, whose first save moves the old text to
-the storage key `world.unread`. A save that's edited by hand isn't checked for loose ice, which shows
-snowflakes until it falls in the next night. Nor is it checked that a free creature is in the herd.
+the storage key `world.unread`. It isn't checked for loose ice, which would show snowflakes until it
+fell in the next night.
 
 Everything else is only tested: the controls, the figures in the panel, saving, two tabs at once, and
 that each wish can be granted by play. Tests read some other pixels of the canvas, and the rest of the
