@@ -11,13 +11,6 @@ one has been tried only in Chromium.
     stet test           # the page's tests need Chromium
     stet prove
 
-## Open questions
-
-- A browser that's killed can lose its last minute of saves. Is that worth moving the world to
-  storage that outlasts a crash?
-- Should a save that's edited by hand be refused if it has loose ice, or a free creature that isn't
-  in the herd? Play can't make either, and today both are loaded as they are.
-
 ## How to play
 
 - **Tap or drag on the ice** to sprinkle up to 16 pinches, and **call the cow**. From the keyboard,
@@ -30,6 +23,36 @@ one has been tried only in Chromium.
   picture, such as the moon.
 
 The world is saved in the browser. Sound is off until you turn it on.
+
+## The raven's riddles
+
+Once the herd has a creature, a raven perches on the glacier with 100 riddles. **Riddles** lists those
+that you've solved, and the first three that you haven't. Each has its own sleeper and block, and asks
+for two to four parts in ranges 30 points wide, within the raven's own number of nights plus two.
+
+- Each call of the cow is one night, with the morning after it. The riddle is solved if the creature
+  walks free within the limit, with every named part in range, both ends included.
+- The record is the fewest nights of any solving. No more than the raven's earns a feather.
+- A try is lost when a named part grows past its range, when the last night ends with the creature
+  still held, or when it walks free with a part too small. If two of those come at once, the panel
+  gives the first of them in that order, and it keeps to that reason if the dig is carried on.
+- A freed creature joins the herd either way, under the herd's next name. Its young has no riddle.
+- While a try is open, the panel shows the riddle in place of the wish that you're aiming for.
+- **Watch the raven** plays its answer an evening at a time. Your own dig, the pasture and the wishes
+  are out of sight until you stop, and a reload stops it too.
+
+Three rules must always hold:
+
+- Every riddle can be solved: the raven's pinches, laid by hand, solve it in the raven's nights.
+- A record comes only from the player's own dig that solved that riddle, and is never lost or made
+  worse.
+- Watching the raven changes nothing in the player's world.
+
+## Limits
+
+- A browser that's killed can lose its last minute of saves.
+- A save that's edited by hand is loaded as it is, even if it has loose ice, or a free creature that
+  isn't in the herd. Play can't make either.
 
 ## The rules, and what's proved
 
