@@ -7,6 +7,8 @@ pub const riddle_count = 100
 
 pub type RiddleNumber = Int where 1 <= it <= riddle_count
 
+pub const riddle_numbers: List<RiddleNumber> = List.filled_by(riddle_count, at => at + 1)
+
 const lines: Str = embed "riddles.jsonl"
 
 const riddles: List<Riddle> =

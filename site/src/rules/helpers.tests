@@ -1,8 +1,10 @@
 import json
+import ./book { RiddleNumber, riddle_at }
 import ./build { Build, Part, Percent }
-import ./grid { Cell, cell_at, cells_where, column_of }
+import ./grid { Cell, cell_at, cells_where, column_of, row_of }
 import ./ice { Ice }
 import ./sleeper { Sleeper, full_size }
+import ./world { World }
 
 pub fn at(column: Int, row: Int) -> Cell { cell_at(column, row) else panic("off the grid") }
 
@@ -10,6 +12,76 @@ pub fn at(column: Int, row: Int) -> Cell { cell_at(column, row) else panic("off 
 pub fn saw_line(ice: Ice) -> List<Cell> {
   left = cells_where(cell => column_of(cell) == 50 and ice.covers(cell))
   List.filled_by(16, pinch => left[(2 * pinch + 1) * left.size / 32])
+}
+
+pub fn saw_off(edit world: World) {
+  while not world.dig.is_free() {
+    for cell in saw_line(world.dig.ice) { world.sprinkle(cell) }
+    _ = world.pass_night()
+  }
+}
+
+// Audla has just walked free.
+pub fn world_with_raven() -> World {
+  var world = World()
+  saw_off(edit world)
+  world
+}
+
+// The first sleeper is long gone, and `records` has the nights for each riddle that's solved.
+pub fn world_with_records(records: [(Int, Int)]) -> World {
+  written = records.map(((number, nights)) => "[{number},{nights}]").join(",")
+  json.decode<World>(
+    json.encode(world_with_raven()).replace(`"records":[]`, `"records":[` + written + "]")
+  )
+}
+
+// Every riddle before this one is solved.
+pub fn world_at(number: RiddleNumber) -> World {
+  world_with_records(List.filled_by(number - 1, before => (before + 1, 14)))
+}
+
+// It wants Neck 150–180%, Belly 260–290% and Tail 220–250%, in 9 nights.
+pub const in_nine_nights = 25
+
+pub type Ending = licked_free | grown_free | held
+
+// The last evening of that riddle, with the belly and the tail in range. All nine parts are warm, so
+// a morning gives each 6 points, and only a thin bar runs from the tail to the glacier.
+pub fn ninth_evening(neck: Percent, ending: Ending) -> World {
+  var world = world_at(in_nine_nights)
+  world.turn_to_riddle(in_nine_nights)
+  if ending == :licked_free { world.sprinkle(at(52, 18)) }
+  born = world.dig.sleeper.born
+  build = Build(part => match part {
+    :neck => neck
+    :belly => 270
+    :tail => 244
+    else => born.size_of(part)
+  })
+
+  sleeper = json.encode(grown_toward(born, build)).replace(`"day":2`, `"day":9`)
+  row = if ending == :grown_free { 10 } else { 18 }
+  bar = Ice(cell => if row_of(cell) == row and column_of(cell) >= 40 { 1 } else { 0 })
+  json.decode<World>(
+    json.encode(world)
+      .replace(json.encode(world.dig.sleeper), sleeper)
+      .replace(json.encode(world.dig.ice), json.encode(bar))
+  )
+}
+
+// Lays each evening's pinches, and calls the cow after each.
+pub fn play(edit world: World, evenings: [List<Cell>]) {
+  for pinches in evenings {
+    for cell in pinches { world.sprinkle(cell) }
+    _ = world.pass_night()
+  }
+}
+
+// Starts the riddle and plays the raven's answer, after some nights in which nothing happens.
+pub fn solve(edit world: World, number: RiddleNumber, idle_nights: Size = 0) {
+  world.turn_to_riddle(number, given_up: copy world.dig)
+  play(edit world, List.filled(idle_nights, List<Cell>()) + riddle_at(number).answer)
 }
 
 // A sleeper on its second day, with all of its parts uncovered, and as near to `build` as it can

@@ -1,12 +1,14 @@
-// The herd in the pasture, and the sleeper that's in the ice now.
+// The herd in the pasture, the sleeper that's in the ice now, and the raven's riddles.
 import json { Json }
 import random
+import ./book { RiddleNumber, riddle_at }
 import ./build { Build, Part }
 import ./dig { Dig }
 import ./glacier { has_no_loose_ice }
 import ./grid { Cell }
 import ./night { Night }
 import ./overnight
+import ./riddling { Attempt, Riddling, has_judged }
 
 // The two lists' lengths have no common factor, so every pairing is used before any name repeats.
 const name_starts: List<Text> = [
@@ -19,13 +21,25 @@ const name_ends: List<Text> = ["la", "ri", "ka", "mo", "ve", "nir", "sa", "bi", 
 pub data Kin { name: Text, hue: Int, generation: Int = 1, parent: Text? = none }
 pub data Creature { kin: Kin, build: Build }
 
-pub type World { pub readonly herd: List<Creature>, pub readonly kin: Kin, pub readonly dig: Dig }
+pub type World {
+  pub readonly herd: List<Creature>,
+  pub readonly kin: Kin,
+  pub readonly dig: Dig,
+  pub readonly riddling: Riddling = Riddling(),
+}
   // Only a night changes the herd.
   claim every method except [pass_night] { @herd == old @herd }
   // Until the player turns to another sleeper, only a night moves the tongue or changes the block.
-  claim every method except [pass_night, turn_to_young, turn_to_stranger] {
+  claim every method except [pass_night, turn_to_young, turn_to_stranger, turn_to_riddle] {
     @dig.tongue == old @dig.tongue and @dig.ice == old @dig.ice and @dig.sleeper == old @dig.sleeper
   }
+  // Nor does anything else begin a try at a riddle, or end one.
+  claim every method except [pass_night, turn_to_young, turn_to_stranger, turn_to_riddle] {
+    @riddling.attempt == old @riddling.attempt
+  }
+  // Only a night changes a record, and nothing loses one or makes it worse.
+  claim every method except [pass_night] { @riddling.has_records_of(old @riddling) }
+  claim every method { @riddling.keeps_records_of(old @riddling) }
 
 pub Kin is Json
 pub Creature is Json
@@ -33,6 +47,8 @@ pub World is Json
 
 pub fn World.new() -> World {
   claim result.herd.is_empty() and result.dig.is_untouched()
+  claim result.riddling.attempt is none
+  claim every number: RiddleNumber { result.riddling.record_of(number) is none }
 
   World { herd: [], kin: Kin { name: name_for(0), hue: 24 }, dig: Dig(Build.ordinary(), 1) }
 }
@@ -67,8 +83,15 @@ pub fn World.pass_night(edit self) -> Night? {
     @herd == old @herd
   }
 
+  // Each call is one night, so the first evening's is the first.
+  claim if result is not none {
+    has_judged(old @riddling, @dig, old @dig.sleeper.day, @riddling)
+  }
+
   if @dig.is_free() { return none }
+  nights = @dig.sleeper.day
   night = @dig.pass_night()
+  @riddling.judge_night(@dig, nights)
   if @dig.is_free() {
     @herd.push(Creature { kin: @kin, build: @dig.sleeper.build })
   }
@@ -93,7 +116,7 @@ pub fn World.turn_to_young(
   claim if would_lose_work(old @dig, given_up) { identical(self, old self) }
   claim result == not would_lose_work(old @dig, given_up)
   claim if result and @herd.get(number) is some(parent) {
-    @dig.sleeper.build == parent.build and @dig.is_untouched()
+    @dig.sleeper.build == parent.build and @dig.is_untouched() and @riddling.attempt is none
   } else {
     identical(self, old self)
   }
@@ -108,6 +131,7 @@ pub fn World.turn_to_young(
   }
 
   @dig = Dig(parent.build, seed)
+  @riddling.leave()
   true
 }
 
@@ -117,7 +141,7 @@ pub fn World.turn_to_stranger(edit self, seed: Int, given_up: Dig? = none) -> ig
   claim @herd == old @herd
   claim if would_lose_work(old @dig, given_up) { identical(self, old self) }
   claim result == not would_lose_work(old @dig, given_up)
-  claim if result { @dig.is_untouched() }
+  claim if result { @dig.is_untouched() and @riddling.attempt is none }
 
   if @dig.has_begun() and given_up != @dig { return false }
   var dice = random.new(seed)
@@ -126,5 +150,38 @@ pub fn World.turn_to_stranger(edit self, seed: Int, given_up: Dig? = none) -> ig
   // A blue coat wouldn't show through the ice.
   @kin = Kin { name: name_for(@herd.size), hue: (265 + dice.below(150)) % 360 }
   @dig = Dig(Build(part => sizes[Int(part)]), seed)
+  @riddling.leave()
+  true
+}
+
+// The raven comes once the herd has a creature.
+pub fn World.offers_riddle(self, number: RiddleNumber) -> Bool {
+  not @herd.is_empty() and @riddling.listed().has(number)
+}
+
+// Begins a try at a riddle, if it's on offer. Returns false if that would lose work on any dig but
+// `given_up`.
+pub fn World.turn_to_riddle(
+  edit self,
+  number: RiddleNumber,
+  given_up: Dig? = none,
+) -> ignorable Bool {
+  claim if would_lose_work(old @dig, given_up) { identical(self, old self) }
+  claim result == not would_lose_work(old @dig, given_up)
+
+  // The dig depends on nothing but the riddle's number.
+  claim if result and old @offers_riddle(number) {
+    @dig == riddle_at(number).first_evening()
+      and @dig.is_untouched()
+      and @riddling.attempt == Attempt { number, verdict: :open }
+  } else {
+    identical(self, old self)
+  }
+
+  if @dig.has_begun() and given_up != @dig { return false }
+  if not @offers_riddle(number) { return true }
+  @kin = Kin { name: name_for(@herd.size), hue: riddle_at(number).hue }
+  @dig = riddle_at(number).first_evening()
+  @riddling.begin(number)
   true
 }
