@@ -51,6 +51,9 @@ button:not(.primary, .danger):enabled:hover { background: #ffffff2b; }
 
 aside footer { display: flex; justify-content: space-between; margin: auto -8px 0; }
 
+/* Three buttons only fit side by side with their icons on top. */
+aside footer:has(#riddles) button { flex-direction: column; gap: 2px; height: auto; padding: 6px 8px; }
+
 dialog { background: #1a1f45; }
 
 /* A dialog full of cards. */

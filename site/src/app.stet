@@ -7,13 +7,14 @@ import ./game
 import ./help { Help, Shortcut }
 import ./herd { Pasture, WhoIsNext }
 import ./parts { Parts }
+import ./raven { Riddles }
 import ./rules/wishes { Wish }
 import ./sound { SoundSwitch }
 import ./stage { Stage }
 import ./story { descent_of, hour_of, narration_of }
 import ./wishing { Aim, Wishes }
 
-type Popup = pasture | wishes | help
+type Popup = pasture | wishes | riddles | help
 
 var popup: Popup? = none
 var listener = shortcuts.Listener()
@@ -71,10 +72,16 @@ view Page() {
         <button class="ghost" on.click={@popup = :wishes}>
           <Icon name={icons.sparkles}/>"Wishes ({wishing.granted.size}/{Wish.all.size})"
         </button>
+        if game.has_raven {
+          <button class="ghost" id="riddles" on.click={@popup = :riddles}>
+            <Icon name={icons.bird}/>"Riddles"
+          </button>
+        }
       </footer>
     </aside>
     if @popup == :pasture { <Pasture on.close={@popup = none}/> }
     if @popup == :wishes { <Wishes on.close={@popup = none}/> }
+    if @popup == :riddles { <Riddles on.close={@popup = none}/> }
     if @popup == :help { <Help on.close={@popup = none}/> }
     <dialog.ConfirmDialog/>
     <tooltips.Tooltips/>

@@ -1,13 +1,19 @@
 // The state of the game, and all that the player can do to it.
 import storage
+import ./rules/book { RiddleNumber }
 import ./rules/dig { Dig }
 import ./rules/footprint { Footprint }
 import ./rules/grid { Cell }
+import ./rules/riddling { Riddling }
 import ./rules/world { World }
 import ./shots { Shot, shots_of }
 
+// Who's to be thawed. A young goes by its parent's place in the herd.
+pub type Next = stranger | young(Int) | riddle(RiddleNumber)
+
 live saved = storage.slot("world", World(), on.outside_change: skip_ahead())
 var playing: Shot? = none
+var riddling_at_dusk = Riddling()
 
 // The page is never left on a shot of a replay that has stopped.
 tested claim @playing is none or replay.running
@@ -31,6 +37,15 @@ pub live herd = if @is_free and not @shot.is_free() {
   @world.herd[..]
 }
 
+pub live has_raven = not @herd.is_empty()
+
+// This leaves out a win or a loss, and its record, until the replay has come to it.
+pub live riddling = if @world.riddling.attempt is some(attempt) and not @shot.has_reached(attempt.verdict) {
+  @riddling_at_dusk
+} else {
+  @world.riddling
+}
+
 pub fn sprinkle(cell: Cell) {
   if @is_evening { @saved.change(it => it.sprinkle(cell)) }
 }
@@ -43,18 +58,23 @@ pub fn take_back_pinch() {
 // that stops any replay.
 pub fn call_the_cow() {
   if not @is_evening { return }
-  shots = @saved.change(it => {
-    sleeper = copy it.dig.sleeper
-    it.pass_night().map(night => shots_of(sleeper, night, it.dig))
-  })
-
-  replay(shots else return)
+  replay(@saved.change(it => film_night(edit it)) else return)
 }
 
-action replay(shots: List<Shot>) {
+// A night's shots, and how the riddles stood before it.
+data Film { riddling_at_dusk: Riddling, shots: List<Shot> }
+
+fn film_night(edit filmed: World) -> Film? {
+  (sleeper, at_dusk) = (copy filmed.dig.sleeper, copy filmed.riddling)
+  night = try filmed.pass_night()
+  Film { riddling_at_dusk: at_dusk, shots: shots_of(sleeper, night, filmed.dig) }
+}
+
+action replay(film: Film) {
   restart if running
 
-  for next in shots {
+  @riddling_at_dusk = film.riddling_at_dusk
+  for next in film.shots {
     @playing = next
     await sleep(next.duration)
   }
@@ -62,13 +82,13 @@ action replay(shots: List<Shot>) {
   @playing = none
 }
 
-// Turns to the young of the herd's creature at `parent`, or else to a stranger. Returns false if
-// that would lose work on any dig but `given_up`.
-pub fn turn_to(parent: Int?, given_up: Dig? = none) -> ignorable Bool {
+// Returns false if it would lose work on any dig but `given_up`.
+pub fn turn_to(next: Next, given_up: Dig? = none) -> ignorable Bool {
   seed = Random.below(1_000_000)
-  has_turned = @saved.change(it => match parent {
-    some(number) => it.turn_to_young(number, seed, given_up: given_up)
-    none => it.turn_to_stranger(seed, given_up: given_up)
+  has_turned = @saved.change(it => match next {
+    :stranger => it.turn_to_stranger(seed, given_up: given_up)
+    :young(parent) => it.turn_to_young(parent, seed, given_up: given_up)
+    :riddle(number) => it.turn_to_riddle(number, given_up: given_up)
   })
 
   if has_turned { skip_ahead() }

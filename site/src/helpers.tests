@@ -1,5 +1,6 @@
 import json
 import test_tabs { BrowserTab, TestColor, css, open_blank_tab, wait }
+import ./rules/grid { Cell, column_of, row_of }
 import ./rules/helpers { at, saw_line }
 import ./rules/ice { Ice }
 import ./rules/world { World }
@@ -75,4 +76,18 @@ pub fn open_with_ice(ice: Ice) -> BrowserTab {
     json.encode(world).replace(json.encode(world.dig.ice), json.encode(ice)),
   )
   tab
+}
+
+pub fn open_on(world: World) -> BrowserTab {
+  tab = open_game()
+  tab.store(:local, "world", json.encode(world))
+  tab
+}
+
+pub fn saved_world(tab: BrowserTab) -> World {
+  json.decode<World>(tab.stored(:local, "world") else panic("nothing was saved"))
+}
+
+pub fn lay(tab: BrowserTab, pinches: [Cell]) {
+  salt(tab, pinches.map(cell => (column_of(cell), row_of(cell))))
 }

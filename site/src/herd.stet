@@ -1,35 +1,40 @@
 // The creatures that have walked free, and the choice of who's next.
 import widgets/dialog
-import ./game
+import ./game { Next }
 import ./portrait { Portrait }
 import ./rules/dig { Dig }
 import ./story { descent_of, features_of }
 
 pub view WhoIsNext() {
   <div class="choices">
-    <button class="primary" autofocus on.click={game.turn_to(game.herd.size - 1)}>
+    <button class="primary" autofocus on.click={game.turn_to(:young(game.herd.size - 1))}>
       "Thaw {game.world.kin.name}’s young"
     </button>
-    <button on.click={game.turn_to(none)}>"Thaw a stranger"</button>
+    <button on.click={game.turn_to(:stranger)}>"Thaw a stranger"</button>
   </div>
 }
 
-pub view Pasture(on.close) {
-  fn choose(parent: Int?) {
-    // Another tab may move on while the question is open, and then it has to be asked afresh.
-    var given_up: Dig? = none
-    while not game.turn_to(parent, given_up: given_up) {
-      given_up = game.dig
-      is_sure = await dialog.confirm(
-        "Leave {game.world.kin.name} in the ice?",
-        detail: "The licking so far, and all that has grown, will be lost.",
-        accept: "Leave it",
-        is_destructive: true,
-      )
-      if not is_sure { return }
-    }
+// Turns to `next`, after asking if that would lose any work. Returns false if the player says no.
+pub fn ask_to_turn_to(next: Next) -> Bool {
+  // Another tab may move on while the question is open, and then it has to be asked afresh.
+  var given_up: Dig? = none
+  while not game.turn_to(next, given_up: given_up) {
+    given_up = game.dig
+    is_sure = await dialog.confirm(
+      "Leave {game.world.kin.name} in the ice?",
+      detail: "The licking so far, and all that has grown, will be lost.",
+      accept: "Leave it",
+      is_destructive: true,
+    )
+    if not is_sure { return false }
+  }
 
-    await on.close()
+  true
+}
+
+pub view Pasture(on.close) {
+  fn choose(next: Next) {
+    if await ask_to_turn_to(next) { await on.close() }
   }
 
   <dialog.Dialog class="gallery" aria-label="The pasture" on.close={on.close()}>
@@ -46,12 +51,15 @@ pub view Pasture(on.close) {
           <h3>{creature.kin.name}</h3>
           <small>{descent_of(creature.kin)}</small>
           <p>{features_of(creature.build)}</p>
-          <button aria-label="Thaw its young: {creature.kin.name}" on.click={await choose(number)}>
+          <button
+            aria-label="Thaw its young: {creature.kin.name}"
+            on.click={await choose(:young(number))}
+          >
             "Thaw its young"
           </button>
         </li>
       }
     </ul>
-    <button on.click={await choose(none)}>"Find a stranger in the glacier"</button>
+    <button on.click={await choose(:stranger)}>"Find a stranger in the glacier"</button>
   </dialog.Dialog>
 }

@@ -4,6 +4,7 @@ import ./rules/dig { Dig }
 import ./rules/grid { Cell }
 import ./rules/ice { Ice }
 import ./rules/night { Night }
+import ./rules/riddle { Verdict }
 import ./rules/sleeper { Sleeper }
 
 pub type Beat =
@@ -26,6 +27,16 @@ pub fn Shot.at_rest(dig: Dig, is_free: Bool) -> Shot {
 pub fn Shot.is_night(self) -> Bool { @beat is :reaching | :lapping(_, _) }
 
 pub fn Shot.is_free(self) -> Bool { @beat is :leaving | :gone }
+
+// Whether the player has seen what brought a try to `verdict`. The nights run out only once the
+// last of them has been shown in full.
+pub fn Shot.has_reached(self, verdict: Verdict) -> Bool {
+  match @beat {
+    :reaching | :lapping(_, _) | :dawn => false
+    :growing(_) => verdict is :overgrown(_)
+    :leaving | :gone | :evening => true
+  }
+}
 
 spec fn shows(shot: Shot, ice: Ice, tongue: Cell, sleeper: Sleeper) -> Bool {
   shot.is_night() and shot.ice == ice and shot.tongue == tongue and shot.sleeper == sleeper

@@ -90,7 +90,7 @@ fn animate(canvas: HTMLCanvasElement) {
 
     // A hidden tab gets no frames, so a long gap counts as a short one.
     scene.advance(min(now - last_frame, 500.0) / 1000.0, camera, @hand)
-    scene.draw(pen, camera, game.world.kin.hue, game.herd, wishing.granted)
+    scene.draw(pen, camera, game.world.kin.hue, game.herd, wishing.granted, game.has_raven)
     last_frame = now
   }
 }

@@ -1,5 +1,6 @@
 // What the page says about each shot, and each creature.
 import ./rules/build { Build, Part }
+import ./rules/riddle { Range }
 import ./rules/sleeper { Sleeper }
 import ./rules/world { Kin }
 import ./shots { Shot }
@@ -60,6 +61,10 @@ pub fn features_of(build: Build) -> Text {
 
 expect features_of(Build.ordinary()) == "Ordinary all over"
 expect features_of(Build(part => 100 + 10 * Int(part))) == "Tail 180%, Legs 170%, Belly 160%"
+
+pub fn span_of(range: Range) -> Text { "{range.low}–{range.high()}%" }
+
+pub fn count_of_nights(nights: Int) -> Text { nights.with_noun("night", "nights") }
 
 pub fn listed(phrases: [Text]) -> Text {
   if phrases.size < 2 { return phrases.join("") }

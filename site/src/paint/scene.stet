@@ -19,6 +19,7 @@ import ./land
 import ./pasture { draw_herd, draw_newborn, draw_young }
 import ./pen { Pen, placed }
 import ./marks { draw_first_hints, draw_hand, draw_last_holds, draw_reach, draw_salt }
+import ./raven { draw_raven }
 import ./sky { Light, draw_sky }
 
 pub type Scene {
@@ -87,7 +88,7 @@ fn Scene.progress(self) -> F64 {
 }
 
 // `hue` is the color of the sleeper's coat.
-pub fn Scene.draw(self, pen: Pen, camera: Camera, hue: Int, herd: [Creature], granted: [Wish]) {
+pub fn Scene.draw(self, pen: Pen, camera: Camera, hue: Int, herd: [Creature], granted: [Wish], has_raven: Bool) {
   draw_sky(pen, camera, @light, @seconds)
   gifts.draw_in_sky(pen, granted, camera, @light, @seconds)
   land.draw_mountains(pen, camera)
@@ -97,11 +98,12 @@ pub fn Scene.draw(self, pen: Pen, camera: Camera, hue: Int, herd: [Creature], gr
   @ice.draw_front(pen)
   land.draw_glacier(pen)
   draw_young(pen, herd)
+  if has_raven { draw_raven(pen, @seconds) }
   land.draw_ground(pen, camera)
   gifts.draw_in_pasture(pen, granted, camera, @seconds)
   @draw_pasture(pen, camera, herd)
   @draw_marks(pen)
-  if herd.is_empty() and @shot.beat == :evening and @shot.sleeper.day == 1 { draw_first_hints(pen) }
+  if not has_raven and @shot.beat == :evening and @shot.sleeper.day == 1 { draw_first_hints(pen) }
   for effect in @effects { effect.draw(pen, @seconds) }
   @cow.draw_head(pen, @seconds, @tip_of_tongue())
   if @shot.beat is :dawn | :growing(_) {

@@ -1,0 +1,59 @@
+// The raven's list of riddles.
+import icons { Icon }
+import widgets/dialog
+import ./game
+import ./herd { ask_to_turn_to }
+import ./portrait { Portrait }
+import ./rules/book { RiddleNumber, riddle_at, riddle_count }
+import ./story { count_of_nights, span_of }
+
+pub view Riddles(on.close) {
+  live listed = game.riddling.listed()
+  live first_unsolved = @listed.first_where(number => game.riddling.record_of(number) is none)
+
+  fn start(number: RiddleNumber) {
+    if await ask_to_turn_to(:riddle(number)) { await on.close() }
+  }
+
+  <dialog.Dialog class="gallery" aria-label="The raven’s riddles" on.close={on.close()}>
+    <header><h2>"The raven’s riddles"</h2><button on.click={on.close()}>"Close"</button></header>
+    <p>
+      "Grow this very shape, in so many nights. "
+      <span id="solved-count">
+        "You’ve solved {game.riddling.solved_count()} of {riddle_count}."
+      </span>
+    </p>
+    <ul>
+      for number in @listed {
+        riddle = riddle_at(number)
+        record = game.riddling.record_of(number)
+        <li id="riddle-{number}">
+          <Portrait build={riddle.likeness()} hue={riddle.hue}/>
+          <div class="heading">
+            <h3>"Riddle {number}"</h3>
+            if record is some(nights) and riddle.earns_feather(nights) {
+              <span class="feather"><Icon name={icons.feather}/>"Feather"</span>
+            }
+          </div>
+          <p>
+            for range in riddle.ranges key range.part {
+              <small>"{range.part.title} {span_of(range)}"</small>
+            }
+            <small>"Limit: {count_of_nights(riddle.limit())}"</small>
+            <small class.record={record is not none}>
+              {record.map(nights => "Record: {count_of_nights(nights)}") else "Unsolved"}
+            </small>
+          </p>
+          <button
+            class.primary={record is none}
+            aria-label="Start riddle {number}"
+            autofocus={number == @first_unsolved}
+            on.click={await start(number)}
+          >
+            "Start"
+          </button>
+        </li>
+      }
+    </ul>
+  </dialog.Dialog>
+}

@@ -1,0 +1,92 @@
+import test_tabs { BrowserTab, TestColor, css, wait }
+import ./helpers {
+  lay, open_game, open_last_evening, open_on, pass_night, salt, saved_world, text_of,
+}
+import ./rules/helpers as rule_helpers { world_at, world_with_raven, world_with_records }
+
+with test_tabs
+
+fn has_raven(tab: BrowserTab) -> Bool {
+  wait(300ms)
+  tab.color_at(css("#stage"), 946.0, 216.0) == TestColor { r: 23, g: 21, b: 38, a: 255 }
+}
+
+test "the raven comes with three riddles, once the first creature is seen to walk free" {
+  set_time_limit(120s)
+  tab = open_last_evening()
+  tab.click("Call the cow")
+  expect not has_raven(tab) and not tab.is_visible("Riddles")
+  tab.click("Skip")
+  expect has_raven(tab)
+  tab.click("Riddles")
+  expect text_of(tab, "dialog h3") == "Riddle 1 | Riddle 2 | Riddle 3"
+  expect text_of(tab, "#riddle-1 small")
+    == "Ears 270–300% | Horns 140–170% | Limit: 7 nights | Unsolved"
+  expect tab.count(css("dialog canvas")) == 3
+}
+
+test "solving riddle 2 lists a fourth, and the try and its record outlast a reload and reach another tab" {
+  set_time_limit(180s)
+  tab = open_on(world_with_raven())
+  tab.click("Riddles")
+  tab.click("Start riddle 2")
+  answer = riddle_at(2).answer
+  for pinches in answer[..4] {
+    lay(tab, pinches)
+    pass_night(tab)
+  }
+
+  tab.reload()
+  lay(tab, answer[4])
+  other = open_game()
+  other.click("Riddles")
+  pass_night(tab)
+  tab.reload()
+  tab.click("Riddles")
+  for each_tab in [tab, other] {
+    expect text_of(each_tab, "dialog h3") == "Riddle 1 | Riddle 2 | Riddle 3 | Riddle 4"
+    expect text_of(each_tab, "#solved-count, .feather, .record")
+      == "You’ve solved 1 of 100. | Feather | Record: 5 nights"
+  }
+}
+
+test "a feather is for no more nights than the raven's" {
+  tab = open_on(world_with_records([(1, 6), (2, 5), (3, 3)]))
+  tab.click("Riddles")
+  expect text_of(tab, ".feather, .record")
+    == "Record: 6 nights | Feather | Record: 5 nights | Feather | Record: 3 nights"
+  expect tab.is_focused("Start riddle 4")
+}
+
+test "starting a riddle asks before it replaces a dig that has begun" {
+  set_time_limit(120s)
+  tab = open_on(world_with_raven())
+  tab.click("Thaw a stranger")
+  salt(tab, [(45, 20)])
+  before = saved_world(tab)
+  tab.click("Riddles")
+  tab.click("Start riddle 3")
+  expect tab.is_visible("Leave Brimri in the ice?")
+  tab.click("Cancel")
+  expect saved_world(tab) == before
+  tab.click("Start riddle 3")
+  tab.click("Leave it")
+  expect saved_world(tab).dig == riddle_at(3).first_evening() and tab.count(css("dialog")) == 0
+}
+
+test "the longest list opens at the riddle that's left" {
+  set_time_limit(120s)
+  tab = open_on(world_at(100))
+  tab.click("Riddles")
+  expect tab.count(css("dialog li")) == 100 and tab.is_focused("Start riddle 100")
+}
+
+test "the panel has room for the button, on a wide screen and a phone, and a long list can be closed" {
+  set_time_limit(120s)
+  tab = open_on(world_at(12))
+  expect not tab.overflows_horizontally(css("aside"))
+  tab.resize(320, 640)
+  expect not tab.overflows_horizontally(css("html"))
+  tab.click("Riddles")
+  expect 0.0 < tab.bounding_box("Close").y < 100.0 and not tab.overflows_horizontally(css("dialog"))
+}
