@@ -12,6 +12,7 @@ import ./rules/wishes { Wish }
 import ./sound { SoundSwitch }
 import ./stage { Stage }
 import ./story { descent_of, hour_of, narration_of }
+import ./trying { Outcome, Standing }
 import ./wishing { Aim, Wishes }
 
 type Popup = pasture | wishes | riddles | help
@@ -53,10 +54,11 @@ view Page() {
         </section>
       }
       <section>
-        <h2 id="hour">{hour_of(game.shot)}</h2>
+        <div class="heading"><h2 id="hour">{hour_of(game.shot)}</h2><Standing/></div>
         <p id="narration" role="status">{narration_of(game.shot)}</p>
         if game.shot.beat == :gone { <WhoIsNext/> } else { <Controls/> }
       </section>
+      <Outcome/>
       <section>
         <div class="heading" id="sleeper">
           <h2>{game.world.kin.name}</h2>
@@ -64,7 +66,7 @@ view Page() {
         </div>
         <Parts/>
       </section>
-      <section><Aim/></section>
+      if not game.is_try_open { <section><Aim/></section> }
       <footer>
         <button class="ghost" on.click={@popup = :pasture}>
           <Icon name={icons.paw_print}/>"Pasture ({game.herd.size})"

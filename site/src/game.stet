@@ -46,6 +46,8 @@ pub live riddling = if @world.riddling.attempt is some(attempt) and not @shot.ha
   @world.riddling
 }
 
+pub live is_try_open = @riddling.attempt?.verdict == :open
+
 pub fn sprinkle(cell: Cell) {
   if @is_evening { @saved.change(it => it.sprinkle(cell)) }
 }

@@ -23,3 +23,11 @@ small { color: var(--tint); }
 .held { display: grid; color: #8cc6ea; font-size: 12px; }
 
 .goal { position: absolute; top: -3px; width: 2px; height: 12px; background: #fff; }
+
+.range { position: absolute; top: -3px; height: 12px; border: solid #d9c8ff; border-width: 0 1px; background: #b79cff66; }
+
+.wanted { display: flex; grid-area: 2 / 2 / auto / -1; gap: 4px; align-items: center; margin-top: -7px; color: #c9b4ff; font-size: 0.87em; }
+
+.wanted.met { color: #9be3b0; }
+
+.wanted [role="img"] { display: grid; }

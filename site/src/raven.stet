@@ -2,17 +2,17 @@
 import icons { Icon }
 import widgets/dialog
 import ./game
-import ./herd { ask_to_turn_to }
 import ./portrait { Portrait }
 import ./rules/book { RiddleNumber, riddle_at, riddle_count }
 import ./story { count_of_nights, span_of }
+import ./trying { start_riddle }
 
 pub view Riddles(on.close) {
   live listed = game.riddling.listed()
   live first_unsolved = @listed.first_where(number => game.riddling.record_of(number) is none)
 
   fn start(number: RiddleNumber) {
-    if await ask_to_turn_to(:riddle(number)) { await on.close() }
+    if await start_riddle(number) { await on.close() }
   }
 
   <dialog.Dialog class="gallery" aria-label="The raven’s riddles" on.close={on.close()}>

@@ -3,7 +3,7 @@ import json { Json }
 import ./build { Build, Part, Percent }
 import ./dig { Dig }
 import ./grid { Cell }
-import ./sleeper { full_size }
+import ./sleeper { Sleeper, full_size }
 
 pub const range_width = 30
 
@@ -31,6 +31,9 @@ pub fn Riddle.first_evening(self) -> Dig { Dig(@born, @seed) }
 pub fn Riddle.ravens_nights(self) -> Int { @answer.size }
 
 pub fn Riddle.limit(self) -> Int { @ravens_nights() + spare_nights }
+
+// A night is used up once its morning has come.
+pub fn Riddle.nights_left(self, sleeper: Sleeper) -> Int { @limit() - (sleeper.day - 1) }
 
 pub fn Riddle.earns_feather(self, nights: Int) -> Bool { nights <= @ravens_nights() }
 
