@@ -13,6 +13,7 @@ import ./sound { SoundSwitch }
 import ./stage { Stage }
 import ./story { descent_of, hour_of, narration_of }
 import ./trying { Outcome, Standing }
+import ./watching { RavensFrame, StepOn, go_back, ravens_narration }
 import ./wishing { Aim, Wishes }
 
 type Popup = pasture | wishes | riddles | help
@@ -22,9 +23,10 @@ var listener = shortcuts.Listener()
 
 fn run(shortcut: Shortcut) {
   match shortcut {
-    :call => game.call_the_cow()
+    :call => if game.is_watching { game.show_ravens_night() } else { game.call_the_cow() }
     :undo => game.take_back_pinch()
     :skip => game.skip_ahead()
+    :stop_watching => if game.is_watching { go_back() }
     :help => @popup = :help
   }
 }
@@ -33,6 +35,7 @@ view Page() {
   <main class="dark" on.keydown={if @listener.press(event, help.commands) is some(id) { run(id) }}>
     <div class="scene">
       <Stage/>
+      if game.is_watching { <RavensFrame/> }
       <div class="corner">
         <SoundSwitch/>
         <button
@@ -54,11 +57,19 @@ view Page() {
         </section>
       }
       <section>
-        <div class="heading"><h2 id="hour">{hour_of(game.shot)}</h2><Standing/></div>
-        <p id="narration" role="status">{narration_of(game.shot)}</p>
-        if game.shot.beat == :gone { <WhoIsNext/> } else { <Controls/> }
+        <div class="heading"><h2 id="hour" tabindex="-1">{hour_of(game.shot)}</h2><Standing/></div>
+        <p id="narration" role="status">
+          {if game.is_watching { ravens_narration() } else { narration_of(game.shot) }}
+        </p>
+        if game.is_watching {
+          <StepOn/>
+        } else if game.shot.beat == :gone {
+          <WhoIsNext/>
+        } else {
+          <Controls/>
+        }
       </section>
-      <Outcome/>
+      if not game.is_watching { <Outcome/> }
       <section>
         <div class="heading" id="sleeper">
           <h2>{game.world.kin.name}</h2>
@@ -66,20 +77,22 @@ view Page() {
         </div>
         <Parts/>
       </section>
-      if not game.is_try_open { <section><Aim/></section> }
-      <footer>
-        <button class="ghost" on.click={@popup = :pasture}>
-          <Icon name={icons.paw_print}/>"Pasture ({game.herd.size})"
-        </button>
-        <button class="ghost" on.click={@popup = :wishes}>
-          <Icon name={icons.sparkles}/>"Wishes ({wishing.granted.size}/{Wish.all.size})"
-        </button>
-        if game.has_raven {
-          <button class="ghost" id="riddles" on.click={@popup = :riddles}>
-            <Icon name={icons.bird}/>"Riddles"
+      if game.shows_wishes { <section><Aim/></section> }
+      if not game.is_watching {
+        <footer>
+          <button class="ghost" on.click={@popup = :pasture}>
+            <Icon name={icons.paw_print}/>"Pasture ({game.herd.size})"
           </button>
-        }
-      </footer>
+          <button class="ghost" on.click={@popup = :wishes}>
+            <Icon name={icons.sparkles}/>"Wishes ({wishing.granted.size}/{Wish.all.size})"
+          </button>
+          if game.has_raven {
+            <button class="ghost" id="riddles" on.click={@popup = :riddles}>
+              <Icon name={icons.bird}/>"Riddles"
+            </button>
+          }
+        </footer>
+      }
     </aside>
     if @popup == :pasture { <Pasture on.close={@popup = none}/> }
     if @popup == :wishes { <Wishes on.close={@popup = none}/> }

@@ -1,17 +1,20 @@
 // The state of the game, and all that the player can do to it.
 import storage
-import ./rules/book { RiddleNumber }
+import ./rules/book { RiddleNumber, riddle_at }
 import ./rules/dig { Dig }
 import ./rules/footprint { Footprint }
 import ./rules/grid { Cell }
-import ./rules/riddling { Riddling }
+import ./rules/riddling { Attempt, Riddling }
 import ./rules/world { World }
 import ./shots { Shot, shots_of }
 
 // Who's to be thawed. A young goes by its parent's place in the herd.
 pub type Next = stranger | young(Int) | riddle(RiddleNumber)
 
-live saved = storage.slot("world", World(), on.outside_change: skip_ahead())
+live saved = storage.slot("world", World(), on.outside_change: if not @is_watching { skip_ahead() })
+
+// While the player is watching the raven, the page shows this in place of theirs. It's never saved.
+var ravens_world: World? = none
 var playing: Shot? = none
 var riddling_at_dusk = Riddling()
 
@@ -19,7 +22,8 @@ var riddling_at_dusk = Riddling()
 tested claim @playing is none or replay.running
 
 pub live is_save_unreadable = @saved.is_unreadable
-pub live world = @saved.value
+pub live is_watching = @ravens_world is not none
+pub live world = @ravens_world else @saved.value
 pub live dig = @world.dig
 live is_free = @dig.is_free()
 
@@ -29,6 +33,7 @@ live shown_sleeper = @shot.sleeper
 pub live footprint = Footprint(@shown_sleeper)
 pub live is_playing = @playing is not none
 pub live is_evening = @shot.beat == :evening
+pub live is_players_evening = @is_evening and not @is_watching
 
 // This leaves out a creature that's free already, but hasn't yet been seen to leave the ice.
 pub live herd = if @is_free and not @shot.is_free() {
@@ -37,7 +42,7 @@ pub live herd = if @is_free and not @shot.is_free() {
   @world.herd[..]
 }
 
-pub live has_raven = not @herd.is_empty()
+pub live has_raven = @is_watching or not @herd.is_empty()
 
 // This leaves out a win or a loss, and its record, until the replay has come to it.
 pub live riddling = if @world.riddling.attempt is some(attempt) and not @shot.has_reached(attempt.verdict) {
@@ -46,20 +51,21 @@ pub live riddling = if @world.riddling.attempt is some(attempt) and not @shot.ha
   @world.riddling
 }
 
-pub live is_try_open = @riddling.attempt?.verdict == :open
+// The wishes make way for a riddle until it's over, and have no part in the raven's world.
+pub live shows_wishes = @riddling.attempt?.verdict != :open and not @is_watching
 
 pub fn sprinkle(cell: Cell) {
-  if @is_evening { @saved.change(it => it.sprinkle(cell)) }
+  if @is_players_evening { @saved.change(it => it.sprinkle(cell)) }
 }
 
 pub fn take_back_pinch() {
-  if @is_evening { @saved.change(it => it.take_back_pinch()) }
+  if @is_players_evening { @saved.change(it => it.take_back_pinch()) }
 }
 
 // The night is saved before the replay starts, because saving can bring news from another tab, and
 // that stops any replay.
 pub fn call_the_cow() {
-  if not @is_evening { return }
+  if not @is_players_evening { return }
   replay(@saved.change(it => film_night(edit it)) else return)
 }
 
@@ -86,6 +92,7 @@ action replay(film: Film) {
 
 // Returns false if it would lose work on any dig but `given_up`.
 pub fn turn_to(next: Next, given_up: Dig? = none) -> ignorable Bool {
+  stop_watching()
   seed = Random.below(1_000_000)
   has_turned = @saved.change(it => match next {
     :stranger => it.turn_to_stranger(seed, given_up: given_up)
@@ -95,6 +102,38 @@ pub fn turn_to(next: Next, given_up: Dig? = none) -> ignorable Bool {
 
   if has_turned { skip_ahead() }
   has_turned
+}
+
+pub fn watch_the_raven(number: RiddleNumber) {
+  claim never uses Storage.set
+
+  skip_ahead()
+  var ravens = World.for_the_raven(number)
+  lay_ravens_pinches(edit ravens)
+  @ravens_world = ravens
+}
+
+pub fn show_ravens_night() {
+  claim never uses Storage.set
+
+  if not @is_evening { return }
+  var ravens = @ravens_world else return
+  film = film_night(edit ravens) else return
+  lay_ravens_pinches(edit ravens)
+  @ravens_world = ravens
+  replay(film)
+}
+
+fn lay_ravens_pinches(edit ravens: World) {
+  some(Attempt { number, verdict: :open }) = ravens.riddling.attempt else return
+  for cell in riddle_at(number).answer[ravens.dig.sleeper.day - 1] { ravens.sprinkle(cell) }
+}
+
+pub fn stop_watching() {
+  claim never uses Storage.set
+
+  if @is_watching { skip_ahead() }
+  @ravens_world = none
 }
 
 pub fn skip_ahead() {

@@ -3,12 +3,13 @@ import widgets/shortcuts { Command }
 import ./rules/dig { pinches_in_an_evening }
 import ./rules/sleeper { warmth }
 
-pub type Shortcut = call | undo | skip | help
+pub type Shortcut = call | undo | skip | stop_watching | help
 
 pub const commands: List<Command<Shortcut>> = [
   Command { id: :call, label: "Call the cow", keys: "c" },
   Command { id: :undo, label: "Take back a pinch", keys: "u" },
   Command { id: :skip, label: "Skip the night", keys: "s" },
+  Command { id: :stop_watching, label: "Stop watching the raven", keys: "escape" },
   Command { id: :help, label: "Show this help", keys: "?" },
 ]
 

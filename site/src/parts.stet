@@ -10,7 +10,7 @@ import ./wishing
 
 pub view Parts() {
   live sleeper = game.shot.sleeper
-  live aim = if game.is_try_open { none } else { wishing.aim }
+  live aim = if game.shows_wishes { wishing.aim } else { none }
 
   fn note_on(part: Part) -> Text {
     if game.shot.is_free() { return "free" }

@@ -15,6 +15,12 @@ pub view Riddles(on.close) {
     if await start_riddle(number) { await on.close() }
   }
 
+  fn watch(number: RiddleNumber) {
+    game.watch_the_raven(number)
+    Window.scroll_into_view("stage")
+    on.close()
+  }
+
   <dialog.Dialog class="gallery" aria-label="The raven’s riddles" on.close={on.close()}>
     <header><h2>"The raven’s riddles"</h2><button on.click={on.close()}>"Close"</button></header>
     <p>
@@ -51,6 +57,9 @@ pub view Riddles(on.close) {
             on.click={await start(number)}
           >
             "Start"
+          </button>
+          <button aria-label="Watch the raven: riddle {number}" on.click={watch(number)}>
+            "Watch the raven"
           </button>
         </li>
       }

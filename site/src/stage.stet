@@ -23,11 +23,17 @@ pub view Stage() {
     id="stage"
     role="application"
     tabindex="0"
-    aria-label="The ice. The arrow keys move your hand, and Space sprinkles salt."
-    class.salting={game.is_evening}
+    aria-label={
+      if game.is_watching {
+        "The raven’s ice. It isn’t yours to salt."
+      } else {
+        "The ice. The arrow keys move your hand, and Space sprinkles salt."
+      }
+    }
+    class.salting={game.is_players_evening}
     on.mount={await animate(element)}
     on.pointerdown={
-      if event.button == 0 and game.is_evening { @pour = Pour { pointer: event.id } }
+      if event.button == 0 and game.is_players_evening { @pour = Pour { pointer: event.id } }
       move_hand(event)
     }
     on.pointermove={move_hand(event)}
@@ -89,7 +95,7 @@ fn animate(canvas: HTMLCanvasElement) {
     scene.cut_to(game.shot)
 
     // A hidden tab gets no frames, so a long gap counts as a short one.
-    scene.advance(min(now - last_frame, 500.0) / 1000.0, camera, @hand)
+    scene.advance(min(now - last_frame, 500.0) / 1000.0, camera, if game.is_watching { none } else { @hand })
     scene.draw(pen, camera, game.world.kin.hue, game.herd, wishing.granted, game.has_raven)
     last_frame = now
   }

@@ -53,6 +53,16 @@ pub fn World.new() -> World {
   World { herd: [], kin: Kin { name: name_for(0), hue: 24 }, dig: Dig(Build.ordinary(), 1) }
 }
 
+// A world apart from the player's, in which the raven plays her answer to a riddle.
+pub fn World.for_the_raven(number: RiddleNumber) -> World {
+  claim result.dig == riddle_at(number).first_evening()
+
+  var riddling = Riddling()
+  riddling.begin(number)
+  kin = Kin { name: "The raven’s", hue: riddle_at(number).hue }
+  World { herd: [], kin, dig: riddle_at(number).first_evening(), riddling }
+}
+
 fn name_for(number: Size) -> Text {
   name_starts[number % name_starts.size] + name_ends[number % name_ends.size]
 }
