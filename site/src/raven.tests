@@ -90,3 +90,10 @@ test "the panel has room for the button, on a wide screen and a phone, and a lon
   tab.click("Riddles")
   expect 0.0 < tab.bounding_box("Close").y < 100.0 and not tab.overflows_horizontally(css("dialog"))
 }
+
+test "the help explains the riddles, and watching the raven" {
+  tab = open_game()
+  tab.click("How it goes")
+  expect tab.texts(css("dialog p b"))[4..] == ["Riddles.", "Watching the raven."]
+  expect tab.has_text(css("dialog dl"), "Stop watching the raven")
+}
