@@ -1,8 +1,12 @@
+import json
 import test_tabs { BrowserTab, TestColor, css, wait }
 import ./helpers {
-  lay, open_game, open_last_evening, open_on, pass_night, salt, saved_world, text_of,
+  on_the_ears, lay, open_game, open_last_evening, open_on, pass_night, salt, saved_world, text_of,
 }
-import ./rules/helpers as rule_helpers { world_at, world_with_raven, world_with_records }
+import ./rules/helpers as rule_helpers {
+  at, ninth_evening, play, saved_before_riddles, saw_off, solve, world_at, world_with_raven,
+  world_with_records,
+}
 
 with test_tabs
 
@@ -96,4 +100,48 @@ test "the help explains the riddles, and watching the raven" {
   tab.click("How it goes")
   expect tab.texts(css("dialog p b"))[4..] == ["Riddles.", "Watching the raven."]
   expect tab.has_text(css("dialog dl"), "Stop watching the raven")
+}
+
+test "a world that was saved before there were riddles opens as it was, and lists three" {
+  set_time_limit(120s)
+  var world = world_with_raven()
+  world.turn_to_young(0, 7)
+  saw_off(edit world)
+  world.turn_to_young(1, 7)
+  play(edit world, [on_the_ears.map(((column, row)) => at(column, row))])
+  tab = open_game()
+  tab.store(:local, "world", saved_before_riddles(world))
+  tab.reload()
+  expect text_of(tab, "#hour, #sleeper h2, #part-ears .size") == "Evening 2 | Hulka | 160%"
+  expect tab.is_visible("Pasture (2)") and tab.count(css("#unreadable, #standing")) == 0
+  tab.click("Riddles")
+  expect text_of(tab, "dialog :is(h3, small:last-child)")
+    == "Riddle 1 | Unsolved | Riddle 2 | Unsolved | Riddle 3 | Unsolved"
+}
+
+test "a tab that hasn't heard of a record doesn't lose it, whatever its next move" {
+  set_time_limit(120s)
+  var world = world_with_raven()
+  world.turn_to_riddle(1)
+  tab = open_on(world)
+  solve(edit world, 1)
+  tab.store(:local, "world", json.encode(world), is_heard: false)
+  if each(true, false) {
+    tab.click("Call the cow")
+  } else {
+    tab.click("Riddles")
+    tab.click("Start riddle 2")
+  }
+
+  expect saved_world(tab).riddling.record_of(1) == 5 and saved_world(tab).herd.size == 2
+}
+
+test "the riddles stand up to random clicks, keys and reloads, and keep their records" {
+  set_time_limit(180s)
+  tab = open_on(ninth_evening(150, :licked_free))
+  tab.click("Riddles")
+  if each(true, false) { tab.click("Watch the raven: riddle 25") }
+  tab.run_random_steps(30)
+  riddling = saved_world(tab).riddling
+  expect every number in 1..25 { riddling.record_of(number) is not none }
 }

@@ -36,6 +36,12 @@ pub fn world_with_records(records: [(Int, Int)]) -> World {
   )
 }
 
+// The text that the page wrote before it had riddles.
+pub fn saved_before_riddles(world: World) -> Text {
+  (herd, kin, dig) = (json.encode(world.herd), json.encode(world.kin), json.encode(world.dig))
+  `{"herd":` + herd + `,"kin":` + kin + `,"dig":` + dig + "}"
+}
+
 // Every riddle before this one is solved.
 pub fn world_at(number: RiddleNumber) -> World {
   world_with_records(List.filled_by(number - 1, before => (before + 1, 14)))

@@ -1,8 +1,8 @@
 import json
 import ./grid { Cell }
 import ./helpers {
-  Ending, at, in_nine_nights, ninth_evening, play, saw_off, solve, world_at, world_with_raven,
-  world_with_records,
+  Ending, at, in_nine_nights, ninth_evening, play, saved_before_riddles, saw_off, solve, world_at,
+  world_with_raven, world_with_records,
 }
 import ./world { World }
 
@@ -124,8 +124,7 @@ test "a world that was saved before there were riddles opens as it was, with non
   saw_off(edit world)
   world.turn_to_stranger(3)
   play(edit world, [List.filled(5, at(19, 8))])
-  (herd, kin, dig) = (json.encode(world.herd), json.encode(world.kin), json.encode(world.dig))
-  opened = json.decode<World>(`{"herd":` + herd + `,"kin":` + kin + `,"dig":` + dig + "}")
+  opened = json.decode<World>(saved_before_riddles(world))
   expect opened == world and opened.herd.size == 2
   expect opened.riddling.listed() == [1, 2, 3] and opened.riddling.solved_count() == 0
 }
