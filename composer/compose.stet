@@ -62,7 +62,7 @@ fn draft(number: Int, edit dice: Rng) -> Riddle? {
     answer.push(pinches)
   }
 
-  // A feather would be too easy if she had wasted a morning's warmth.
+  // A feather would be too easy if the raven had wasted a morning's warmth.
   growth = Part.all.sum(part => dig.sleeper.build.size_of(part) - born.size_of(part))
   if growth <= warmth * (answer.size - 2) { return none }
   ranges = try ranges_for(born, dig.sleeper.build, level, plan, edit dice)
@@ -99,7 +99,7 @@ fn play(edit dig: Dig, pinches: [Cell]) {
   _ = dig.pass_night()
 }
 
-// She wakes the next part that's due, and saws with whatever salt is left.
+// The raven wakes the next part that's due, and saws with whatever salt is left.
 fn pinches_for(dig: Dig, plan: Plan) -> List<Cell> {
   day = dig.sleeper.day
   due = plan.wakings.filter(it => it.evening <= day and not dig.sleeper.is_uncovered(it.part))

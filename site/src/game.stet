@@ -45,7 +45,8 @@ pub live herd = if @is_free and not @shot.is_free() {
 pub live has_raven = @is_watching or not @herd.is_empty()
 
 // This leaves out a win or a loss, and its record, until the replay has come to it.
-pub live riddling = if @world.riddling.attempt is some(attempt) and not @shot.has_reached(attempt.verdict) {
+pub live riddling = if @world.riddling.attempt is some(attempt)
+    and not @shot.has_reached(attempt.verdict) {
   @riddling_at_dusk
 } else {
   @world.riddling

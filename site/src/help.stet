@@ -39,14 +39,14 @@ pub view Help(on.close) {
     </p>
     <p>
       <b>"Riddles. "</b>
-      "Once the herd has a creature, the raven sets {riddle_count} riddles: free her sleeper within the limit, with each named part in its range. "
+      "Once the herd has a creature, the raven sets {riddle_count} riddles: free its sleeper within the limit, with each named part in its range. "
       "Every call of the cow is a night, with salt or without. "
       "You lose if a part outgrows its range, if the nights run out, or if it walks free with a part too small. "
       "Your record is your fewest nights, and taking no more than the raven earns a feather."
     </p>
     <p>
       <b>"Watching the raven. "</b>
-      "Each riddle in the list can show her answer, an evening at a time. C steps on, and your own dig waits as you left it."
+      "Each riddle in the list can show the raven’s answer, an evening at a time. C steps on, and your own dig waits as you left it."
     </p>
     <shortcuts.Sheet commands={commands}/>
   </dialog.Dialog>

@@ -95,7 +95,11 @@ fn animate(canvas: HTMLCanvasElement) {
     scene.cut_to(game.shot)
 
     // A hidden tab gets no frames, so a long gap counts as a short one.
-    scene.advance(min(now - last_frame, 500.0) / 1000.0, camera, if game.is_watching { none } else { @hand })
+    scene.advance(
+      min(now - last_frame, 500.0) / 1000.0,
+      camera,
+      if game.is_watching { none } else { @hand },
+    )
     scene.draw(pen, camera, game.world.kin.hue, game.herd, wishing.granted, game.has_raven)
     last_frame = now
   }

@@ -1,4 +1,3 @@
-import json
 import test_tabs { BrowserTab, TestColor, becomes_true, css, wait }
 import ./helpers { color_of, on_the_ears, open_game, open_on, salt, saved_world, text_of }
 import ./rules/book { riddle_at }
@@ -24,7 +23,7 @@ fn watch_first_riddle(tab: BrowserTab) {
   tab.click("Watch the raven: riddle 1")
 }
 
-test "the raven's pinches stay until the player steps on, and her answer plays to its end" {
+test "the raven's pinches stay until the player steps on, and its answer plays to its end" {
   set_time_limit(120s)
   tab = open_on(third_evening())
   watch_first_riddle(tab)

@@ -11,6 +11,7 @@ live chosen = storage.slot<Text>("aim", "")
 
 pub live granted =
   Wish.all.filter(wish => not game.is_watching and wish.granted_by(game.herd) is not none)
+
 live waiting = Wish.all.filter(wish => not @granted.has(wish))
 pub live aim = @waiting.first_where(wish => wish.name == @chosen.value) else @waiting.first()
 

@@ -1,4 +1,4 @@
-// The raven, on a ledge of the glacier where even a phone's screen has room for her.
+// The raven, on a ledge of the glacier where even a phone's screen has room for it.
 import browser
 import ../rules/point { xy }
 import ./pen { Pen, fill_disc, fill_shape, placed, stroke_shape }
@@ -6,11 +6,11 @@ import ./pen { Pen, fill_disc, fill_shape, placed, stroke_shape }
 const plumage = "#171526"
 const sheen = "#6d74b8"
 
-// Her feet are at the origin, and she faces left.
+// Its feet are at the origin, and it faces left.
 const body = "M-19 -58Q-27 -34 -10 -19Q4 -10 20 -15L52 -2L56 -10L34 -29Q22 -52 2 -62Z"
 const wing = "M-6 -46Q14 -52 27 -32L41 -14Q14 -17 2 -28Q-7 -36 -6 -46Z"
 
-// The middle of her head is at the origin of these.
+// The middle of its head is at the origin of these.
 const head = "M-13 -6Q-8 -17 4 -14Q16 -10 14 6L8 18L-8 20L-10 15L-14 16L-13 6Z"
 const beak = "M-11 -8Q-27 -9 -36 2L-11 5Z"
 
@@ -19,7 +19,7 @@ pub fn draw_raven(pen: Pen, seconds: F64) {
     fill_shape(pen, "M-20 0Q-2 -7 24 -4L14 24Q4 8 -20 0Z", "#f8fcff")
     stroke_shape(pen, "M-2 -16L-5 -3H-12M9 -15L7 -3H0", 3.0, plumage)
 
-    // A pale line keeps her from being lost against the night sky.
+    // A pale line keeps it from being lost against the night sky.
     stroke_shape(pen, body, 3.0, sheen)
     placed(pen, xy(-8.0, -63.0), 1.0, () => {
       pen.rotate(0.14 * (0.9 * seconds).sin() - 0.12)

@@ -88,7 +88,15 @@ fn Scene.progress(self) -> F64 {
 }
 
 // `hue` is the color of the sleeper's coat.
-pub fn Scene.draw(self, pen: Pen, camera: Camera, hue: Int, herd: [Creature], granted: [Wish], has_raven: Bool) {
+pub fn Scene.draw(
+  self,
+  pen: Pen,
+  camera: Camera,
+  hue: Int,
+  herd: [Creature],
+  granted: [Wish],
+  has_raven: Bool,
+) {
   draw_sky(pen, camera, @light, @seconds)
   gifts.draw_in_sky(pen, granted, camera, @light, @seconds)
   land.draw_mountains(pen, camera)

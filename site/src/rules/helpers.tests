@@ -52,8 +52,8 @@ pub const in_nine_nights = 25
 
 pub type Ending = licked_free | grown_free | held
 
-// The last evening of that riddle, with the belly and the tail in range. All nine parts are warm, so
-// a morning gives each 6 points, and only a thin bar runs from the tail to the glacier.
+// The last evening of that riddle, with the belly and the tail in range. All nine parts are warm,
+// so a morning gives each 6 points, and only a thin bar runs from the tail to the glacier.
 pub fn ninth_evening(neck: Percent, ending: Ending) -> World {
   var world = world_at(in_nine_nights)
   world.turn_to_riddle(in_nine_nights)

@@ -53,7 +53,7 @@ pub fn World.new() -> World {
   World { herd: [], kin: Kin { name: name_for(0), hue: 24 }, dig: Dig(Build.ordinary(), 1) }
 }
 
-// A world apart from the player's, in which the raven plays her answer to a riddle.
+// A world apart from the player's, in which the raven plays its answer to a riddle.
 pub fn World.for_the_raven(number: RiddleNumber) -> World {
   claim result.dig == riddle_at(number).first_evening()
 
