@@ -37,22 +37,18 @@ for two to four parts in ranges 30 points wide, within the raven's own number of
   still held, or when it walks free with a part too small. If two of those come at once, the panel
   gives the first of them in that order, and it keeps to that reason if the dig is carried on.
 - A freed creature joins the herd either way, under the herd's next name. Its young has no riddle.
-- While a try is open, the panel shows the riddle in place of the wish that you're aiming for.
-- **Watch the raven** plays its answer an evening at a time. Your own dig, the pasture and the wishes
-  are out of sight until you stop, and a reload stops it too.
-
-Three rules must always hold:
-
-- Every riddle can be solved: the raven's pinches, laid by hand, solve it in the raven's nights.
-- A record comes only from the player's own dig that solved that riddle, and is never lost or made
-  worse.
-- Watching the raven changes nothing in the player's world.
+- While a try is open, the panel shows the riddle in place of the wish that you're aiming for. Its
+  ranges stay on the gauges until you turn to another sleeper.
+- **Watch the raven** plays its answer an evening at a time. C steps on, S skips a night and Escape
+  stops. Your own dig, the pasture and the wishes are out of sight until then, or until a reload.
 
 ## Limits
 
 - A browser that's killed can lose its last minute of saves.
 - A save that's edited by hand is loaded as it is, even if it has loose ice, or a free creature that
   isn't in the herd. Play can't make either.
+- The records are saved with the world, so they go if it's erased or can't be read. A tab that's still
+  running the page from before the riddles drops them when it saves, so reload any such tab.
 
 ## The rules, and what's proved
 
@@ -116,10 +112,36 @@ Whatever sticks out beyond the grid isn't counted.
   very dig was given up, just as it stands.
 - Only tested: that the page asks first, and asks afresh if another tab has moved on meanwhile.
 
+**Every riddle can be solved: the raven's pinches, laid by hand, solve it in the raven's nights.**
+
+- This is only tested, but for all 100, by laying each pinch and passing each night as the page does.
+  So is the rest of what a riddle promises: its own sleeper and block, how many parts it names, and
+  that two of them can't be woken together.
+
+**A record comes only from the player's own dig that solved that riddle, and is never lost or made
+worse.**
+
+- Proved: a try begins on that riddle's own untouched block, whatever the world, and only once the
+  herd has a creature. A young or a stranger has no riddle.
+- Proved: a record changes only when a night leaves an open try's creature free, within the limit and
+  with every named part in range. It's then that riddle's record alone, and becomes the lesser of the
+  old one and the nights taken. No move in the world loses a record or makes it worse.
+- Proved: an open try is lost just in the three ways above, the reason that's kept is true, and a try
+  that's over stays as it ended.
+- Only tested: which riddles are listed, the feather, the count of nights left, and that the page
+  shows no win or loss before the replay reaches it. Saving is only tested too, and has the limits
+  above.
+
+**Watching the raven changes nothing in the player's world.** The raven plays in a world of its own.
+
+- Proved: starting to watch, stepping on and stopping save nothing.
+- Only tested: that the player's own taps and keys do nothing to their dig meanwhile, and that it
+  comes back as it was.
+
 It's also proved that a young one starts with its parent's proportions, and that the replay's list of
 shots has every lick in order, with the sleeper as it was at dusk, and ends with it leaving just when
 it's free. The proofs are about calls that return, and don't rule out a panic. They stop at the
-views, and at `game.stet`, which hands them the world and the shots.
+views, and, but for the one about watching, at `game.stet`, which hands them the world and the shots.
 
 A saved world is checked as it's loaded, and refused if it's damaged, or a part has grown without
 being uncovered. The page then says so and starts a new world, whose first save moves the old text to
@@ -134,10 +156,14 @@ picture was checked by eye. The sounds are tested to run, but nobody has listene
 
 - `site/src/rules/` has the rules, with no vars or views. Start at `dig.stet`.
   `overnight.stet` states what has to hold from one evening to the next.
+- `site/src/rules/riddles.jsonl` has the riddles and their answers, which `composer/compose.stet` found
+  by playing. Records go by a riddle's number, so don't compose them afresh. If a rule of the ice
+  changes, the tests will say which answers no longer work.
 - `site/src/game.stet` has the state. A night is settled and saved at once, and `shots.stet` cuts it
   into a replay.
 - `site/src/paint/` draws the canvas, and the other files in `site/src/` are the views.
 
 The page uses Stet's look, icons, dialogs, tooltips and shortcuts. It leaves out extra/data_table,
-since the nine gauges are a fixed list with nothing to sort; extra/undo, since taking back a pinch
-just drops the last of a saved list; and toasts, since news has its own place in the panel.
+since the nine gauges are a fixed list with nothing to sort, and the riddles are cards like the
+wishes; extra/undo, since taking back a pinch just drops the last of a saved list; and toasts, since
+news has its own place in the panel.
