@@ -178,6 +178,7 @@ pub fn World.turn_to_riddle(
 ) -> ignorable Bool {
   claim if would_lose_work(old @dig, given_up) { identical(self, old self) }
   claim result == not would_lose_work(old @dig, given_up)
+  claim if @herd.is_empty() { identical(self, old self) }
 
   // The dig depends on nothing but the riddle's number.
   claim if result and old @offers_riddle(number) {
