@@ -42,6 +42,23 @@ for two to four parts in ranges 30 points wide, within the raven's own number of
 - **Watch the raven** plays its answer an evening at a time. C steps on, S skips a night and Escape
   stops. Your own dig, the pasture and the wishes are out of sight until then, or until a reload.
 
+## Taking back the night
+
+**Take back the night**, or B, goes back to the evening on which the cow was last called, with that
+evening's pinches still laid. It doesn't ask first, and drops any pinches laid since. **Undo** takes
+back pinches only.
+
+- It's offered once the night has been shown or skipped, and only for the latest night. Using it ends
+  the offer, and so does turning to another sleeper, which includes **Try again**. With no offer, the
+  button is grayed out. Watching the raven only puts the offer out of sight.
+- The offer is saved with the world, so it outlasts a reload and is shared between tabs.
+- A creature that the night freed is back in the ice. It leaves the herd, with its young and any wish
+  that it alone had granted. If it was the only one, the raven goes too, and its list closes.
+- In a riddle, the night isn't counted, and the try stands as it did that evening. So it's open again
+  if that night lost or solved it, and still lost if an earlier night did.
+- A record stays even if the night that set it is taken back, since a record is never lost. So do its
+  feather and the riddle that it added to the list.
+
 ## Limits
 
 - A browser that's killed can lose its last minute of saves.
