@@ -1,10 +1,12 @@
 import json
 import ./book { RiddleNumber, riddle_at }
 import ./build { Build, Part, Percent }
+import ./dig { Dig }
 import ./grid { Cell, cell_at, cells_where, column_of, row_of }
 import ./ice { Ice }
+import ./riddling { Riddling }
 import ./sleeper { Sleeper, full_size }
-import ./world { World }
+import ./world { Creature, Kin, World }
 
 pub fn at(column: Int, row: Int) -> Cell { cell_at(column, row) else panic("off the grid") }
 
@@ -40,6 +42,17 @@ pub fn world_with_records(records: [(Int, Int)]) -> World {
 pub fn saved_before_riddles(world: World) -> Text {
   (herd, kin, dig) = (json.encode(world.herd), json.encode(world.kin), json.encode(world.dig))
   `{"herd":` + herd + `,"kin":` + kin + `,"dig":` + dig + "}"
+}
+
+// The text that the page wrote before a night could be taken back.
+pub fn saved_before_taking_back(world: World) -> Text {
+  earlier = saved_before_riddles(world)
+  earlier[..earlier.size - 1] + `,"riddling":` + json.encode(world.riddling) + "}"
+}
+
+// All that a world has, apart from the night that it could take back.
+pub fn standing_of(world: World) -> (List<Creature>, Kin, Dig, Riddling) {
+  (world.herd, world.kin, world.dig, world.riddling)
 }
 
 // Every riddle before this one is solved.

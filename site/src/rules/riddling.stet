@@ -43,6 +43,9 @@ pub fn Riddling.begin(edit self, number: RiddleNumber) {
 
 pub fn Riddling.leave(edit self) { @attempt = none }
 
+// Only the try goes back. A record is never lost, even if the night that set it is taken back.
+pub fn Riddling.go_back_to(edit self, attempt: Attempt?) { @attempt = attempt }
+
 // An open try is judged by the dig that its latest night has left, and one that's over stays as it
 // ended. A record changes just when this night solves that very riddle in fewer nights.
 pub spec fn has_judged(before: Riddling, dig: Dig, nights: Int, after: Riddling) -> Bool {

@@ -1,8 +1,8 @@
 import json
 import ./grid { Cell }
 import ./helpers {
-  Ending, at, in_nine_nights, ninth_evening, play, saved_before_riddles, saw_off, solve, world_at,
-  world_with_raven, world_with_records,
+  Ending, at, in_nine_nights, ninth_evening, play, saved_before_riddles, saw_off, solve,
+  standing_of, world_at, world_with_raven, world_with_records,
 }
 import ./world { World }
 
@@ -125,6 +125,7 @@ test "a world that was saved before there were riddles opens as it was, with non
   world.turn_to_stranger(3)
   play(edit world, [List.filled(5, at(19, 8))])
   opened = json.decode<World>(saved_before_riddles(world))
-  expect opened == world and opened.herd.size == 2
+  expect standing_of(opened) == standing_of(world) and opened.herd.size == 2
+  expect not opened.can_take_back_night()
   expect opened.riddling.listed() == [1, 2, 3] and opened.riddling.solved_count() == 0
 }

@@ -21,22 +21,37 @@ const name_ends: List<Text> = ["la", "ri", "ka", "mo", "ve", "nir", "sa", "bi", 
 pub data Kin { name: Text, hue: Int, generation: Int = 1, parent: Text? = none }
 pub data Creature { kin: Kin, build: Build }
 
+// How things stood as the cow was called, with the pinches still laid.
+data Evening { dig: Dig, attempt: Attempt? }
+
 pub type World {
   pub readonly herd: List<Creature>,
   pub readonly kin: Kin,
   pub readonly dig: Dig,
   pub readonly riddling: Riddling = Riddling(),
+  // This is kept for as long as its night can be taken back.
+  last_evening: Evening? = none,
 }
-  // Only a night changes the herd.
-  claim every method except [pass_night] { @herd == old @herd }
-  // Until the player turns to another sleeper, only a night moves the tongue or changes the block.
-  claim every method except [pass_night, turn_to_young, turn_to_stranger, turn_to_riddle] {
+  // Only a night, or taking it back, changes the herd.
+  claim every method except [pass_night, take_back_night] { @herd == old @herd }
+  // Until the player turns to another sleeper, only those move the tongue or change the block.
+  claim every method except [
+    pass_night,
+    take_back_night,
+    turn_to_young,
+    turn_to_stranger,
+    turn_to_riddle,
+  ] {
     @dig.tongue == old @dig.tongue and @dig.ice == old @dig.ice and @dig.sleeper == old @dig.sleeper
   }
   // Nor does anything else begin a try at a riddle, or end one.
-  claim every method except [pass_night, turn_to_young, turn_to_stranger, turn_to_riddle] {
-    @riddling.attempt == old @riddling.attempt
-  }
+  claim every method except [
+    pass_night,
+    take_back_night,
+    turn_to_young,
+    turn_to_stranger,
+    turn_to_riddle,
+  ] { @riddling.attempt == old @riddling.attempt }
   // Only a night changes a record, and nothing loses one or makes it worse.
   claim every method except [pass_night] { @riddling.has_records_of(old @riddling) }
   claim every method { @riddling.keeps_records_of(old @riddling) }
@@ -99,6 +114,7 @@ pub fn World.pass_night(edit self) -> Night? {
   }
 
   if @dig.is_free() { return none }
+  @last_evening = Evening { dig: @dig, attempt: @riddling.attempt }
   nights = @dig.sleeper.day
   night = @dig.pass_night()
   @riddling.judge_night(@dig, nights)
@@ -107,6 +123,18 @@ pub fn World.pass_night(edit self) -> Night? {
   }
 
   night
+}
+
+pub fn World.can_take_back_night(self) -> Bool { @last_evening is not none }
+
+// Goes back to the evening on which the cow was last called.
+pub fn World.take_back_night(edit self) {
+  evening = @last_evening.take() else return
+
+  // No night passes once the sleeper has left, so if it's free, this is the night that freed it.
+  if @dig.is_free() { _ = @herd.pop() }
+  @dig = evening.dig
+  @riddling.go_back_to(evening.attempt)
 }
 
 // Turning away from `dig` would lose salt or nights that the player hasn't agreed to give up.
@@ -141,6 +169,7 @@ pub fn World.turn_to_young(
   }
 
   @dig = Dig(parent.build, seed)
+  @last_evening = none
   @riddling.leave()
   true
 }
@@ -160,6 +189,7 @@ pub fn World.turn_to_stranger(edit self, seed: Int, given_up: Dig? = none) -> ig
   // A blue coat wouldn't show through the ice.
   @kin = Kin { name: name_for(@herd.size), hue: (265 + dice.below(150)) % 360 }
   @dig = Dig(Build(part => sizes[Int(part)]), seed)
+  @last_evening = none
   @riddling.leave()
   true
 }
@@ -193,6 +223,7 @@ pub fn World.turn_to_riddle(
   if not @offers_riddle(number) { return true }
   @kin = Kin { name: name_for(@herd.size), hue: riddle_at(number).hue }
   @dig = riddle_at(number).first_evening()
+  @last_evening = none
   @riddling.begin(number)
   true
 }

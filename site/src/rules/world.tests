@@ -1,4 +1,9 @@
-import ./helpers { at, saw_line }
+import json
+import ./build { Percent }
+import ./helpers {
+  Ending, at, in_nine_nights, ninth_evening, play, saved_before_taking_back, saw_line, saw_off,
+  solve, standing_of, world_with_raven,
+}
 
 test "a creature joins the herd once, and its young start with its ears" {
   var world = World()
@@ -34,3 +39,135 @@ test "a stranger is close to ordinary, and held fast" {
 }
 
 expect Set.of(List.filled_by(143, number => name_for(number))).size == 143
+
+test "a night that's taken back passes again just as it did, on every evening of a riddle" {
+  set_time_limit(120s)
+  number = each(1, 2, 3)
+  var world = world_with_raven()
+  world.turn_to_riddle(number)
+  for pinches in riddle_at(number).answer {
+    for cell in pinches { world.sprinkle(cell) }
+    evening = copy world
+    night = world.pass_night()
+    morning = copy world
+    world.sprinkle(at(52, 20))
+    world = json.decode<World>(json.encode(world))
+    world.take_back_night()
+    expect (world.herd, world.kin, world.dig) == (evening.herd, evening.kin, evening.dig)
+    expect world.riddling.attempt == evening.riddling.attempt and not world.can_take_back_night()
+    expect world.pass_night() == night and world == morning
+  }
+
+  expect world.herd.size == 2
+}
+
+test "however the last night of a try ended, taking it back opens the try and keeps any record" {
+  (neck, ending, record) = each<(Percent, Ending, Int?)>(
+    (150, Ending.licked_free, 9),
+    (144, Ending.grown_free, 9),
+    (149, Ending.licked_free, none),
+    (175, Ending.grown_free, none),
+    (174, Ending.held, none),
+    (175, Ending.held, none),
+  )
+
+  evening = ninth_evening(neck, ending)
+  var world = copy evening
+  _ = world.pass_night()
+  expect world.riddling.attempt?.verdict != :open
+  world.take_back_night()
+  expect world.riddling.attempt == Attempt { number: in_nine_nights, verdict: :open }
+  expect (world.herd, world.dig) == (evening.herd, evening.dig)
+  expect world.riddling.record_of(in_nine_nights) == record
+}
+
+test "a try that an earlier night lost stays lost" {
+  var world = world_with_raven()
+  world.turn_to_riddle(1)
+  play(edit world, [riddle_at(1).answer[0], [], [], [], []])
+  world.take_back_night()
+  expect world.dig.sleeper.day == 5 and world.riddling.attempt?.verdict == :overgrown(:ears)
+}
+
+test "a night that's taken back doesn't count toward the record" {
+  var world = world_with_raven()
+  solve(edit world, 1, idle_nights: 2)
+  world.turn_to_riddle(1)
+  for pinches in riddle_at(1).answer {
+    _ = world.pass_night()
+    world.take_back_night()
+    play(edit world, [pinches])
+  }
+
+  expect world.riddling.record_of(1) == 5 and world.herd.size == 3
+}
+
+test "turning to another sleeper ends the offer, unless the turn doesn't happen" {
+  var world = world_with_raven()
+  world.turn_to_riddle(1)
+  _ = world.pass_night()
+  before = copy world
+  world.turn_to_stranger(3)
+  world.turn_to_young(1, 3, given_up: before.dig)
+  world.turn_to_riddle(4, given_up: before.dig)
+  expect world == before and world.can_take_back_night()
+  match each("young", "stranger", "riddle") {
+    "young" => world.turn_to_young(0, 3, given_up: before.dig)
+    "stranger" => world.turn_to_stranger(3, given_up: before.dig)
+    else => world.turn_to_riddle(1, given_up: before.dig)
+  }
+
+  turned = copy world
+  world.take_back_night()
+  expect world == turned and not turned.can_take_back_night()
+}
+
+test "a world that was saved before a night could be taken back opens as it was, with none" {
+  var world = world_with_raven()
+  solve(edit world, 2)
+  if each(true, false) {
+    world.turn_to_riddle(1)
+    play(edit world, riddle_at(1).answer[..2])
+  }
+
+  var opened = json.decode<World>(saved_before_taking_back(world))
+  expect not opened.can_take_back_night()
+  opened.take_back_night()
+  expect standing_of(opened) == standing_of(world)
+}
+
+type Move = pinch | undo | saw | call | back | young | stranger | riddle
+
+test "taking back agrees with keeping a copy of the world, and nobody is in the herd twice" (
+  moves: [Move; 12],
+) {
+  set_time_limit(120s)
+
+  // The next night frees the creature, and solves its riddle.
+  var world = ninth_evening(150, :licked_free), kept: World? = none
+  for move in moves {
+    before = copy world
+    match move {
+      :pinch => world.sprinkle(at(52, 18))
+      :undo => world.take_back_pinch()
+      :saw => if not world.dig.is_free() {
+        for row in 0..16 { world.sprinkle(at(50, 2 * row + 4)) }
+      }
+      :call => if world.pass_night() is not none { kept = copy before }
+      :back => {
+        world.take_back_night()
+        wanted = kept.take() else copy before
+        expect (world.herd, world.kin, world.dig) == (wanted.herd, wanted.kin, wanted.dig)
+        expect world.riddling.attempt == wanted.riddling.attempt
+        expect world.riddling.record_of(in_nine_nights) == before.riddling.record_of(in_nine_nights)
+      }
+      :young => if world.turn_to_young(0, 7) { kept = none }
+      :stranger => if world.turn_to_stranger(7) { kept = none }
+      :riddle => if world.turn_to_riddle(in_nine_nights) { kept = none }
+    }
+
+    names = Set.of(world.herd.map(creature => copy creature.kin.name))
+    expect names.size == world.herd.size and names.has(world.kin.name) == world.dig.is_free()
+    expect world.can_take_back_night() == (kept is not none)
+  }
+}
