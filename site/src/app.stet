@@ -2,7 +2,7 @@ import icons { Icon }
 import widgets/dialog
 import widgets/shortcuts
 import widgets/tooltips
-import ./controls { Controls }
+import ./controls { Controls, TakeBackNight }
 import ./game
 import ./help { Help, Shortcut }
 import ./herd { Pasture, WhoIsNext }
@@ -25,6 +25,7 @@ fn run(shortcut: Shortcut) {
   match shortcut {
     :call => if game.is_watching { game.show_ravens_night() } else { game.call_the_cow() }
     :undo => game.take_back_pinch()
+    :take_back_night => game.take_back_night()
     :skip => game.skip_ahead()
     :stop_watching => if game.is_watching { go_back() }
     :help => @popup = :help
@@ -68,6 +69,7 @@ view Page() {
         } else {
           <Controls/>
         }
+        if not game.is_watching { <TakeBackNight/> }
       </section>
       if not game.is_watching { <Outcome/> }
       <section>

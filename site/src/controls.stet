@@ -1,4 +1,4 @@
-// The salt that's left, and the buttons that end an evening.
+// The salt that's left, and the buttons that end an evening or go back to one.
 import icons { Icon }
 import ./game
 import ./rules/dig { pinches_in_an_evening }
@@ -24,4 +24,10 @@ pub view Controls() {
       </button>
     }
   </div>
+}
+
+pub view TakeBackNight() {
+  <button disabled={not game.can_take_back_night} on.click={game.take_back_night()}>
+    <Icon name={icons.rewind}/>"Take back the night"
+  </button>
 }

@@ -34,6 +34,7 @@ pub live footprint = Footprint(@shown_sleeper)
 pub live is_playing = @playing is not none
 pub live is_evening = @shot.beat == :evening
 pub live is_players_evening = @is_evening and not @is_watching
+pub live can_take_back_night = @world.can_take_back_night() and not @is_playing and not @is_watching
 
 // This leaves out a creature that's free already, but hasn't yet been seen to leave the ice.
 pub live herd = if @is_free and not @shot.is_free() {
@@ -68,6 +69,10 @@ pub fn take_back_pinch() {
 pub fn call_the_cow() {
   if not @is_players_evening { return }
   replay(@saved.change(it => film_night(edit it)) else return)
+}
+
+pub fn take_back_night() {
+  if @can_take_back_night { @saved.change(it => it.take_back_night()) }
 }
 
 // A night's shots, and how the riddles stood before it.

@@ -4,11 +4,12 @@ import ./rules/book { riddle_count }
 import ./rules/dig { pinches_in_an_evening }
 import ./rules/sleeper { warmth }
 
-pub type Shortcut = call | undo | skip | stop_watching | help
+pub type Shortcut = call | undo | take_back_night | skip | stop_watching | help
 
 pub const commands: List<Command<Shortcut>> = [
   Command { id: :call, label: "Call the cow", keys: "c" },
   Command { id: :undo, label: "Take back a pinch", keys: "u" },
+  Command { id: :take_back_night, label: "Take back the night", keys: "b" },
   Command { id: :skip, label: "Skip the night", keys: "s" },
   Command { id: :stop_watching, label: "Stop watching the raven", keys: "escape" },
   Command { id: :help, label: "Show this help", keys: "?" },
@@ -36,6 +37,12 @@ pub view Help(on.close) {
       <b>"Walking free. "</b>
       "The creature leaves as soon as it touches no ice that’s joined to the glacier, on the right. "
       "A snowflake marks each part that still does, and yellow rings mark the last scraps that hold it."
+    </p>
+    <p>
+      <b>"Taking back the night. "</b>
+      "Once a night has been shown or skipped, you can go back to its evening, with the pinches still laid, and change them. Any that you’ve laid since are dropped. "
+      "It’s only for the latest night, and only until you turn to another sleeper. "
+      "A creature that it freed goes back into the ice. In a riddle the night isn’t counted, though you keep any record that it set."
     </p>
     <p>
       <b>"Riddles. "</b>

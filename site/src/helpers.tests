@@ -44,6 +44,11 @@ pub fn color_of(tab: BrowserTab, column: Int, row: Int) -> TestColor {
   tab.color_at(css("#stage"), x_of(column), y_of(row))
 }
 
+pub fn has_raven(tab: BrowserTab) -> Bool {
+  wait(300ms)
+  tab.color_at(css("#stage"), 946.0, 216.0) == TestColor { r: 23, g: 21, b: 38, a: 255 }
+}
+
 pub fn text_of(tab: BrowserTab, selector: Str) -> Text { tab.texts(css(selector)).join(" | ") }
 
 // These uncover the first sleeper's ears, and nothing else.

@@ -1,7 +1,8 @@
 import json
-import test_tabs { BrowserTab, TestColor, css, wait }
+import test_tabs { css }
 import ./helpers {
-  on_the_ears, lay, open_game, open_last_evening, open_on, pass_night, salt, saved_world, text_of,
+  has_raven, on_the_ears, lay, open_game, open_last_evening, open_on, pass_night, salt, saved_world,
+  text_of,
 }
 import ./rules/helpers as rule_helpers {
   at, ninth_evening, play, saved_before_riddles, saw_off, solve, world_at, world_with_raven,
@@ -9,11 +10,6 @@ import ./rules/helpers as rule_helpers {
 }
 
 with test_tabs
-
-fn has_raven(tab: BrowserTab) -> Bool {
-  wait(300ms)
-  tab.color_at(css("#stage"), 946.0, 216.0) == TestColor { r: 23, g: 21, b: 38, a: 255 }
-}
 
 test "the raven comes with three riddles, once the first creature is seen to walk free" {
   set_time_limit(120s)
@@ -98,7 +94,7 @@ test "the panel has room for the button, on a wide screen and a phone, and a lon
 test "the help explains the riddles, and watching the raven" {
   tab = open_game()
   tab.click("How it goes")
-  expect tab.texts(css("dialog p b"))[4..] == ["Riddles.", "Watching the raven."]
+  expect tab.texts(css("dialog p b"))[5..] == ["Riddles.", "Watching the raven."]
   expect tab.has_text(css("dialog dl"), "Stop watching the raven")
 }
 
