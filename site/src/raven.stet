@@ -11,6 +11,13 @@ pub view Riddles(on.close) {
   live listed = game.riddling.listed()
   live first_unsolved = @listed.first_where(number => game.riddling.record_of(number) is none)
 
+  // Another tab can take back the night that brought the raven.
+  task leave_with_the_raven {
+    run while not game.has_raven
+
+    on.close()
+  }
+
   fn start(number: RiddleNumber) {
     if await start_riddle(number) { await on.close() }
   }

@@ -50,6 +50,17 @@ test "solving riddle 2 lists a fourth, and the try and its record outlast a relo
   }
 }
 
+test "the list closes when another tab takes back the night that brought the raven" {
+  set_time_limit(120s)
+  (tab, other) = (open_on(world_with_raven()), open_game())
+  tab.click("Riddles")
+  expect tab.count(css("dialog")) == 1
+  other.click("Take back the night")
+  expect tab.count(css("dialog, #riddles")) == 0
+  pass_night(other)
+  expect tab.count(css("dialog")) == 0 and tab.is_visible("Riddles")
+}
+
 test "a feather is for no more nights than the raven's" {
   tab = open_on(world_with_records([(1, 6), (2, 5), (3, 3)]))
   tab.click("Riddles")
