@@ -9,4 +9,6 @@ h3 { margin: 0; white-space: nowrap; }
 /* The list opens at the first unsolved riddle, which may be a long way down. */
 header { position: sticky; top: -24px; z-index: 1; margin-block: -10px; padding-block: 10px; background: inherit; }
 
-li button { scroll-margin-top: 64px; }
+header p { flex-basis: 100%; margin: 0; }
+
+li button { scroll-margin-top: 112px; }

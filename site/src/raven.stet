@@ -29,13 +29,16 @@ pub view Riddles(on.close) {
   }
 
   <dialog.Dialog class="gallery" aria-label="The raven’s riddles" on.close={on.close()}>
-    <header><h2>"The raven’s riddles"</h2><button on.click={on.close()}>"Close"</button></header>
-    <p>
-      "Grow this very shape, in so many nights. "
-      <span id="solved-count">
-        "You’ve solved {game.riddling.solved_count()} of {riddle_count}."
-      </span>
-    </p>
+    <header>
+      <h2>"The raven’s riddles"</h2>
+      <button on.click={on.close()}>"Close"</button>
+      <p>
+        "Grow this very shape, in so many nights. "
+        <span id="solved-count">
+          "You’ve solved {game.riddling.solved_count()} of {riddle_count}."
+        </span>
+      </p>
+    </header>
     <ul>
       for number in @listed {
         riddle = riddle_at(number)

@@ -102,6 +102,24 @@ test "the panel has room for the button, on a wide screen and a phone, and a lon
   expect 0.0 < tab.bounding_box("Close").y < 100.0 and not tab.overflows_horizontally(css("dialog"))
 }
 
+test "the line under the list's heading can be read whole, on a wide screen and a phone" {
+  set_time_limit(120s)
+  tab = open_on(world_with_raven())
+  (width, height) = each((1400, 900), (380, 720), (320, 480), (740, 360))
+  tab.resize(width, height)
+  tab.click("Riddles")
+  expect text_of(tab, "dialog header p")
+    == "Grow this very shape, in so many nights. You’ve solved 0 of 100."
+
+  // Nothing is drawn over the header, so the line only has to be inside it and clear of the rest.
+  (header, line) =
+    (tab.bounding_box(css("dialog header")), tab.bounding_box(css("dialog header p")))
+  (close, start) = (tab.bounding_box("Close"), tab.bounding_box("Start riddle 1"))
+  expect tab.bounding_box(css("dialog")).y <= header.y and close.y + close.height <= line.y
+  expect line.y + line.height <= header.y + header.height <= start.y
+  expect not tab.overflows_horizontally(css("dialog"))
+}
+
 test "the help explains the riddles, and watching the raven" {
   tab = open_game()
   tab.click("How it goes")
