@@ -58,6 +58,20 @@ pub spec fn has_judged(before: Riddling, dig: Dig, nights: Int, after: Riddling)
     }
 }
 
+// Judging the same night again changes no record, though the first judging's have been kept.
+pub proof fn judges_alike(
+  before: Riddling,
+  first: Riddling,
+  back: Riddling,
+  again: Riddling,
+  dig: Dig,
+  nights: Int,
+) {
+  require has_judged(before, dig, nights, first) and has_judged(back, dig, nights, again)
+  require back.attempt == before.attempt and back.has_records_of(first)
+  claim again.has_records_of(first)
+}
+
 // `dig` is as the try's latest night has left it, and `nights` counts that one too.
 pub fn Riddling.judge_night(edit self, dig: Dig, nights: Int) {
   claim has_judged(old self, dig, nights, self)

@@ -8,7 +8,7 @@ import ./glacier { has_no_loose_ice }
 import ./grid { Cell }
 import ./night { Night }
 import ./overnight
-import ./riddling { Attempt, Riddling, has_judged }
+import ./riddling { Attempt, Riddling, has_judged, judges_alike }
 
 // The two lists' lengths have no common factor, so every pairing is used before any name repeats.
 const name_starts: List<Text> = [
@@ -52,6 +52,22 @@ pub type World {
     turn_to_stranger,
     turn_to_riddle,
   ] { @riddling.attempt == old @riddling.attempt }
+  // However nights are passed and taken back, the herd has the sleeper once if it's free and not at
+  // all if it's in the ice, and nobody else comes or goes.
+  claim every method except [turn_to_young, turn_to_stranger, turn_to_riddle] {
+    if (old @dig).is_free() returns _ and old @is_herd_in_step() {
+      @is_herd_in_step() and @elders() == old @elders()
+    }
+  }
+  // Only a night can be taken back, and the pinches since make no difference to the evening it
+  // keeps.
+  claim every method except [
+    pass_night,
+    take_back_night,
+    turn_to_young,
+    turn_to_stranger,
+    turn_to_riddle,
+  ] { @last_evening == old @last_evening }
   // Only a night changes a record, and nothing loses one or makes it worse.
   claim every method except [pass_night] { @riddling.has_records_of(old @riddling) }
   claim every method { @riddling.keeps_records_of(old @riddling) }
@@ -60,8 +76,20 @@ pub Kin is Json
 pub Creature is Json
 pub World is Json
 
+// Those who walked free before this dig began.
+spec fn World.elders(self) -> [Creature] {
+  if @dig.is_free() { @herd[..max(@herd.size - 1, 0)] } else { @herd[..] }
+}
+
+// A sleeper that's free is the newest of the herd, and was in the ice on any evening that's kept.
+spec fn World.is_herd_in_step(self) -> Bool {
+  (if @dig.is_free() {
+    @herd.last() == Creature { kin: @kin, build: @dig.sleeper.build }
+  }) and (if @last_evening is some(evening) { not evening.dig.is_free() })
+}
+
 pub fn World.new() -> World {
-  claim result.herd.is_empty() and result.dig.is_untouched()
+  claim result.herd.is_empty() and result.dig.is_untouched() and not result.can_take_back_night()
   claim result.riddling.attempt is none
   claim every number: RiddleNumber { result.riddling.record_of(number) is none }
 
@@ -91,6 +119,10 @@ pub fn World.pass_night(edit self) -> Night? {
   claim (result is none) == old @dig.is_free()
   claim if result is none { identical(self, old self) }
   claim @kin == old @kin
+  claim if result is not none {
+    @last_evening == Evening { dig: old @dig, attempt: old @riddling.attempt }
+  }
+
   claim if result is some(night) {
     overnight.licking_carries_on(old @dig, night, @dig)
       and overnight.licking_stops_in_time(old @dig, night)
@@ -129,12 +161,52 @@ pub fn World.can_take_back_night(self) -> Bool { @last_evening is not none }
 
 // Goes back to the evening on which the cow was last called.
 pub fn World.take_back_night(edit self) {
+  claim not @can_take_back_night()
+  claim @kin == old @kin
+  claim if old @last_evening is some(kept) {
+    @dig == kept.dig and @riddling.attempt == kept.attempt and @herd == old @elders()
+  } else {
+    identical(self, old self)
+  }
+
   evening = @last_evening.take() else return
 
   // No night passes once the sleeper has left, so if it's free, this is the night that freed it.
   if @dig.is_free() { _ = @herd.pop() }
   @dig = evening.dig
   @riddling.go_back_to(evening.attempt)
+}
+
+// These two are only for the proof below, which can't make a call that edits.
+fn after_night(take world: World) -> (Night?, World) {
+  night = world.pass_night()
+  (night, world)
+}
+
+fn taken_back(take world: World) -> World {
+  world.take_back_night()
+  world
+}
+
+// Calling the cow again, after taking back a night, gives the very same night and morning.
+pub proof fn night_passes_again(evening: World) {
+  require evening.dig.is_free() returns _ and not evening.dig.is_free()
+  claim if after_night(evening) returns first
+      and taken_back(first.1) returns back
+      and after_night(back) returns again {
+    again.0 == first.0
+      and again.1.dig == first.1.dig
+      and again.1.herd == first.1.herd
+      and again.1.riddling.attempt == first.1.riddling.attempt
+      and again.1.riddling.has_records_of(first.1.riddling)
+  }
+
+  if after_night(evening) returns first
+      and taken_back(first.1) returns back
+      and after_night(back) returns again {
+    (dig, nights) = (first.1.dig, evening.dig.sleeper.day)
+    judges_alike(evening.riddling, first.1.riddling, back.riddling, again.1.riddling, dig, nights)
+  }
 }
 
 // Turning away from `dig` would lose salt or nights that the player hasn't agreed to give up.
@@ -154,7 +226,10 @@ pub fn World.turn_to_young(
   claim if would_lose_work(old @dig, given_up) { identical(self, old self) }
   claim result == not would_lose_work(old @dig, given_up)
   claim if result and @herd.get(number) is some(parent) {
-    @dig.sleeper.build == parent.build and @dig.is_untouched() and @riddling.attempt is none
+    @dig.sleeper.build == parent.build
+      and @dig.is_untouched()
+      and @riddling.attempt is none
+      and not @can_take_back_night()
   } else {
     identical(self, old self)
   }
@@ -180,7 +255,9 @@ pub fn World.turn_to_stranger(edit self, seed: Int, given_up: Dig? = none) -> ig
   claim @herd == old @herd
   claim if would_lose_work(old @dig, given_up) { identical(self, old self) }
   claim result == not would_lose_work(old @dig, given_up)
-  claim if result { @dig.is_untouched() and @riddling.attempt is none }
+  claim if result {
+    @dig.is_untouched() and @riddling.attempt is none and not @can_take_back_night()
+  }
 
   if @dig.has_begun() and given_up != @dig { return false }
   var dice = random.new(seed)
@@ -215,6 +292,7 @@ pub fn World.turn_to_riddle(
     @dig == riddle_at(number).first_evening()
       and @dig.is_untouched()
       and @riddling.attempt == Attempt { number, verdict: :open }
+      and not @can_take_back_night()
   } else {
     identical(self, old self)
   }
