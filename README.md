@@ -70,6 +70,7 @@ back pinches only.
 ## The rules, and what's proved
 
 The proofs about a night reach as far as `World.pass_night`, which is the call that the page makes.
+Taking a night back undoes all that it did, except for a record.
 
 **The cow always licks the saltiest surface her tongue can reach.** The block's face is a grid, and
 her reach is seven cells from where her tongue last was. With no salt in reach she heads for the
@@ -104,7 +105,7 @@ count, and loose ice falls at once.
 
 - Proved: a creature counts as free if, and only if, no cell of any part has such a chain. It joins
   the herd on the night that it comes free, once, at the size that it has grown to. Nothing but a
-  night changes the herd.
+  night, or taking it back, changes the herd.
 - Proved: no lick and no morning leaves any loose ice. The next evening's ice and salt are as the
   last lick left them, less the cells that uncovered parts have grown into and the ice that this cut
   off. Growth doesn't melt a cell that a sleeping part has afterward, though it does melt those that
@@ -126,7 +127,7 @@ Whatever sticks out beyond the grid isn't counted.
 **A dig isn't thrown away without a yes.**
 
 - Proved: a sleeper that's still in the ice, and has had salt or a night, is replaced only if that
-  very dig was given up, just as it stands.
+  very dig was given up, just as it stands. Taking back a night keeps the sleeper, and doesn't ask.
 - Only tested: that the page asks first, and asks afresh if another tab has moved on meanwhile.
 
 **Every riddle can be solved: the raven's pinches, laid by hand, solve it in the raven's nights.**
@@ -144,7 +145,7 @@ worse.**
   with every named part in range. It's then that riddle's record alone, and becomes the lesser of the
   old one and the nights taken. No move in the world loses a record or makes it worse.
 - Proved: an open try is lost just in the three ways above, the reason that's kept is true, and a try
-  that's over stays as it ended.
+  that's over stays as it ended, unless the night that ended it is taken back.
 - Only tested: which riddles are listed, the feather, the count of nights left, and that the page
   shows no win or loss before the replay reaches it. Saving is only tested too, and has the limits
   above.
@@ -154,6 +155,24 @@ worse.**
 - Proved: starting to watch, stepping on and stopping save nothing.
 - Only tested: that the player's own taps and keys do nothing to their dig meanwhile, and that it
   comes back as it was.
+
+**Taking back a night, and calling the cow with the same pinches, gives the very same night and
+morning.**
+
+- Proved: taking back a night gives that evening's ice, tongue, sleeper, pinches, try and herd,
+  whatever pinches were laid or undone since. The next call gives the same licks, and leaves the same
+  dig, try, herd and records as the first did.
+- Proved: every night makes the offer, pinches leave it alone, and using it or turning to another
+  sleeper ends it. A new world has none, and with none, taking back changes nothing.
+- Only tested: that the page waits for the night to be shown, and that the offer is saved and shared.
+
+**No creature is in the herd twice, or in the herd while it's still in the ice.** A creature is the
+sleeper of one dig, so two tries at a riddle give two creatures, and names repeat after 143.
+
+- Proved: if a dig begins with its sleeper held, then however its nights are passed and taken back,
+  the herd is those who were in it before, with the sleeper added once just while it's free.
+- Only tested: that a new block holds its sleeper, and that the young, the wishes and the raven that
+  are shown follow the herd.
 
 It's also proved that a young one starts with its parent's proportions, and that the replay's list of
 shots has every lick in order, with the sleeper as it was at dusk, and ends with it leaving just when
@@ -182,5 +201,5 @@ picture was checked by eye. The sounds are tested to run, but nobody has listene
 
 The page uses Stet's look, icons, dialogs, tooltips and shortcuts. It leaves out extra/data_table,
 since the nine gauges are a fixed list with nothing to sort, and the riddles are cards like the
-wishes; extra/undo, since taking back a pinch just drops the last of a saved list; and toasts, since
-news has its own place in the panel.
+wishes; extra/undo, since taking back a pinch just drops the last of a saved list, and a night needs
+one saved evening and mustn't undo a record; and toasts, since news has its own place in the panel.
