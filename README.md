@@ -69,86 +69,89 @@ back pinches only.
 
 ## The rules, and what's proved
 
-The proofs about a night reach as far as `World.pass_night`, which is the call that the page makes.
-Taking a night back undoes all that it did, except for a record.
+The proofs cover the rules as far as the calls that the page makes on its `World`, and don't rule out
+a panic. These things are only tested, for every rule below:
 
-**The cow always licks the saltiest surface her tongue can reach.** The block's face is a grid, and
-her reach is seven cells from where her tongue last was. With no salt in reach she heads for the
-nearest, and licks lightly wherever she lands on ice. With no salt anywhere, she rests.
+- **The page itself:** the controls, where a tap lays its pinch, what the panel and the picture show,
+  saving, and two tabs at once. Saving also has the limits above.
+- **The figures:** a reach of seven cells, 48 licks a night, the salt in a pinch, 60 points of warmth
+  and a part's full size. The proofs take these from the code.
+- **Which cells a part has.** The block's face is a grid. A part has each cell whose middle is within
+  half a cell of where it's drawn, unless a part in front has that cell. A part that's wholly hidden
+  keeps all of its cells. Whatever sticks out beyond the grid, into the sky, isn't counted.
+- **That a new block is all joined to the glacier,** and so holds its sleeper.
+
+**The cow always licks the saltiest surface her tongue can reach.** Her reach is seven cells from
+where her tongue last was. With no salt in reach she heads for the nearest, and licks lightly wherever
+she lands on ice. With no salt anywhere, she rests.
 
 - Proved: every lick is in reach, and nothing in reach is saltier. Of equally salty places she takes
-  the nearest, and with none in reach she goes as near as she can to the nearest salt.
-- Proved: if there's ice at that place it gets thinner, and a lick never adds ice. Beyond its hollow
-  and the few rows below where brine can run, it changes no ice or salt but what it cuts off.
-- Proved: each lick starts from where the last one ended, from one night to the next too. A night
-  begins on the evening's ice, with each pinch laid once. She stops as soon as the creature is free,
-  and otherwise only when the salt is gone or she has made the night's 48 licks.
-- Only tested: that her reach is a circle of seven cells, the shape of a hollow, the brine's path,
-  and how much salt a lick takes or moves.
+  the nearest. With no salt in reach, she goes as near as she can to the nearest salt.
+- Proved: a lick thins any ice that it lands on, and never adds ice. It changes ice and salt only in
+  its hollow, in the few rows below where brine can run, and where it cuts ice off.
+- Proved: a night begins on the evening's ice, with each pinch laid once. Each lick starts where the
+  last one ended, from one night to the next too.
+- Proved: she stops as soon as the creature is free, and otherwise only when the salt is gone or the
+  night's licks are used up.
+- Only tested: that her reach is a circle, the shape of a hollow, the brine's path, and how much salt
+  a lick takes or moves.
 
 **A body part grows only on days after it has been uncovered.** A part is uncovered once at least
-half of the cells where it shows are clear of ice. It then stays so, even if it's pushed under more.
-There's no morning for a creature that the night's licking frees, so that night marks and grows
-nothing.
+half of its cells are clear of ice. Since the sky above the grid isn't counted, a part that's pushed up
+there can look more than half clear and still be asleep. A night whose licking frees the creature has
+no morning, so it uncovers and grows nothing.
 
-- Proved: a part that has grown was uncovered on an earlier day. A part is marked as uncovered if,
-  and only if, it's half clear at dawn or after the morning's growth. The mark has that day's date,
-  and stays.
+- Proved: a part that has grown was uncovered on an earlier day.
+- Proved: a part becomes uncovered just when it's half clear, either at dawn or after the morning's
+  growth. It then stays so, even if it's pushed under more ice. In a new block, every cell of the
+  sleeper is under ice.
 - Proved: each morning, the parts that were uncovered by dawn get equal shares of the warmth, rounded
-  down and up to their full size. No other part grows, and nothing shrinks. Every new block has ice
-  on every cell of its sleeper.
-- Only tested: the figures for the warmth and the full size, and which cells a part has (see below).
+  down. A part stops at its full size, but still takes its share. No other part grows, and nothing
+  shrinks.
 
 **A creature walks free exactly when none of its parts touches ice still joined to the glacier.** Ice
 is joined if a chain of icy cells, side by side, leads to the block's right edge. The ground doesn't
 count, and loose ice falls at once.
 
-- Proved: a creature counts as free if, and only if, no cell of any part has such a chain. It joins
-  the herd on the night that it comes free, once, at the size that it has grown to. Nothing but a
-  night, or taking it back, changes the herd.
-- Proved: no lick and no morning leaves any loose ice. The next evening's ice and salt are as the
-  last lick left them, less the cells that uncovered parts have grown into and the ice that this cut
-  off. Growth doesn't melt a cell that a sleeping part has afterward, though it does melt those that
-  a warm part takes over by growing in front.
-- Proved: where no ice is loose, the count behind a part's snowflake is above zero just when the part
-  touches joined ice, and the cells picked for yellow rings are all joined ice.
-- Only tested: that a new block has no loose ice and holds its sleeper; that a creature never grows
-  into the glacier or the ground; and which cells get the rings. Those are the last two dozen
-  or so on the creature, or else the fewest that would free it, if that's no more than six.
+- Proved: a creature counts as free if, and only if, none of its cells has joined ice. It joins the
+  herd on the night that it comes free, once, at the size that it has grown to. Nothing but a night,
+  or taking it back, changes the herd.
+- Proved: no lick and no morning leaves any loose ice.
+- Proved: the morning takes away just the ice that uncovered parts grow into, and any that this cuts
+  off. Growth doesn't melt a cell that's still a sleeping part's. The rest of the ice and salt stay as
+  the last lick left them.
+- Proved: while no ice is loose, a part is picked for a snowflake just when it touches joined ice, and
+  only joined ice is picked for yellow rings.
+- Only tested: that a creature never grows into the glacier or the ground, and which cells get rings.
+  Those are the last two dozen or so on the creature, or else the fewest that would free it, if that's
+  no more than six.
 
-**A part's cells are the cells where it's drawn.** It has each cell whose middle it comes within half
-a cell of, unless a part in front does too. A part that's wholly hidden keeps all of its cells.
-Whatever sticks out beyond the grid isn't counted.
-
-- This is only tested, and the proofs above take the cells as given. Generated shapes, both grown and
-  inherited, are compared with a plain measure from every cell to every disc. Five odd shapes are
-  read back from the canvas cell by cell, but for the block's rim and one corner.
+**A young one starts with its parent's proportions.** This is proved.
 
 **A dig isn't thrown away without a yes.**
 
-- Proved: a sleeper that's still in the ice, and has had salt or a night, is replaced only if that
-  very dig was given up, just as it stands. Taking back a night keeps the sleeper, and doesn't ask.
+- Proved: once a sleeper has had salt or a night, it's replaced only if it has walked free, or if that
+  dig was given up just as it now stands. Taking back a night keeps the sleeper, and doesn't ask.
 - Only tested: that the page asks first, and asks afresh if another tab has moved on meanwhile.
 
 **Every riddle can be solved: the raven's pinches, laid by hand, solve it in the raven's nights.**
 
 - This is only tested, but for all 100, by laying each pinch and passing each night as the page does.
   So is the rest of what a riddle promises: its own sleeper and block, how many parts it names, and
-  that two of them can't be woken together.
+  that two of them must be woken on different days.
 
 **A record comes only from the player's own dig that solved that riddle, and is never lost or made
 worse.**
 
-- Proved: a try begins on that riddle's own untouched block, whatever the world, and only once the
-  herd has a creature. A young or a stranger has no riddle.
-- Proved: a record changes only when a night leaves an open try's creature free, within the limit and
-  with every named part in range. It's then that riddle's record alone, and becomes the lesser of the
-  old one and the nights taken. No move in the world loses a record or makes it worse.
-- Proved: an open try is lost just in the three ways above, the reason that's kept is true, and a try
-  that's over stays as it ended, unless the night that ended it is taken back.
+- Proved: a try begins on that riddle's own untouched block, and only once the herd has a creature. A
+  young or a stranger has no riddle.
+- Proved: a record changes only when an open try's creature walks free, within the limit and with
+  every named part in range. That riddle then keeps the better of its old record and the nights taken.
+  No move loses a record or makes it worse, though a lost save can (see Limits).
+- Proved: a try is lost in just the three ways given under "The raven's riddles", and the reason that's
+  kept is true. A try that's over stays as it ended, unless the night that ended it is taken back.
 - Only tested: which riddles are listed, the feather, the count of nights left, and that the page
-  shows no win or loss before the replay reaches it. Saving is only tested too, and has the limits
-  above.
+  shows no win or loss before the replay reaches it.
 
 **Watching the raven changes nothing in the player's world.** The raven plays in a world of its own.
 
@@ -160,33 +163,33 @@ worse.**
 morning.**
 
 - Proved: taking back a night gives that evening's ice, tongue, sleeper, pinches, try and herd,
-  whatever pinches were laid or undone since. The next call gives the same licks, and leaves the same
-  dig, try, herd and records as the first did.
-- Proved: every night makes the offer, pinches leave it alone, and using it or turning to another
-  sleeper ends it. A new world has none, and with none, taking back changes nothing.
-- Only tested: that the page waits for the night to be shown, and that the offer is saved and shared.
+  whatever pinches were laid or undone since. The records stay as they are. Calling the cow again
+  then gives the same licks, and leaves the same dig, try, herd and records as the first call did.
+- Proved: after every night, that night can be taken back, until it has been or the player turns to
+  another sleeper. At any other time, as in a new world, taking back changes nothing.
+- Only tested: that the page waits for the night to be shown before it offers this.
 
 **No creature is in the herd twice, or in the herd while it's still in the ice.** A creature is the
 sleeper of one dig, so two tries at a riddle give two creatures, and names repeat after 143.
 
-- Proved: if a dig begins with its sleeper held, then however its nights are passed and taken back,
-  the herd is those who were in it before, with the sleeper added once just while it's free.
-- Only tested: that a new block holds its sleeper, and that the young, the wishes and the raven that
-  are shown follow the herd.
+- Proved, for a block that starts by holding its sleeper: however nights are passed and taken back,
+  the sleeper is in the herd once while it's free, and not at all while it's held. Nobody else comes
+  or goes.
+- Only tested: that the young, the wishes and the raven that are shown follow the herd.
 
-It's also proved that a young one starts with its parent's proportions, and that the replay's list of
-shots has every lick in order, with the sleeper as it was at dusk, and ends with it leaving just when
-it's free. The proofs are about calls that return, and don't rule out a panic. They stop at the
-views, and, but for the one about watching, at `game.stet`, which hands them the world and the shots.
+**The replay shows the night as it happened.**
 
-A saved world is checked as it's loaded, and refused if it's damaged, or a part has grown without
-being uncovered. The page then says so and starts a new world, whose first save moves the old text to
-the storage key `world.unread`. It isn't checked for loose ice, which would show snowflakes until it
-fell in the next night.
+- Proved: its list of shots has every lick in order, with the sleeper as it was at dusk. It ends with
+  the creature leaving just when it's free.
 
-Everything else is only tested: the controls, the figures in the panel, saving, two tabs at once, and
-that each wish can be granted by play. Tests read some other pixels of the canvas, and the rest of the
-picture was checked by eye. The sounds are tested to run, but nobody has listened to them.
+A saved world is refused as it's loaded if it can't be read, or breaks a basic rule, such as a part
+that has grown without being uncovered. The page then says so and starts a new world, whose first save
+moves the old text to the storage key `world.unread`. The page can't bring that text back.
+
+That each wish can be granted by play is only tested. A part's cells are tested on generated shapes,
+both grown and inherited, and five odd shapes are read back from the canvas cell by cell. Tests read
+some other pixels too, and the rest of the picture was checked by eye. The sounds are tested to run,
+but nobody has listened to them.
 
 ## The code
 
