@@ -46,3 +46,60 @@
 
 The loss that README.md warns of is real: a browser killed 8 s after Audla walked free reopened with
 her in the ice. The owner has already chosen to keep the storage as it is.
+
+## 2027-01-09, second review, of commit e5684f7
+
+**Three bugs, all in what the page shows or where it salts, and each in an uncommon setting.** None
+loses saved work. I played the released page in Chromium, and looked where the first review hadn't.
+
+### Bugs, worst first
+
+1. **At some window widths, pinches land far from the click.** On a display scaled to 150%, zoom the
+   browser to 110% and make the window 1056 by 900, so that the page is 960 by 739. In a new world,
+   click five times on Audla's ears, where (19,7), (21,7), (21,9), (19,9) and (20,8) are drawn, and call
+   the cow.
+   - Right: the salt lies where the clicks were, and the ears are 160% on evening 2, as in the ticket's
+     case 1. That's what happens in a window 1054 or 1058 wide.
+   - Seen: the salt lay on her wings, at (26,15), (28,15), (28,17), (26,17) and (27,16). The wings grew
+     to 160%, and the ears stayed frozen. The white ring was just as far from the pointer.
+   - It also happens on an unscaled display at 200% zoom, in a window of 1919 by 1400, but not at 1918
+     or 1920, nor at 1919 by 1080. The canvas measured 639.9999 pixels across in the first case, and
+     639.5 in the second. For the first, I started Chromium with `--force-device-scale-factor=1.5`.
+2. **On a small phone held sideways, the raven's banner hides half of the ice.** At 568 by 320, open
+   Riddles and watch the raven's answer to riddle 1.
+   - Right: the whole block can be seen. The riddles' ticket says that watching shows each evening's
+     pinches, and that everything works on a phone.
+   - Seen: "You're watching the raven" wraps to a word or two a line, and its banner covers the lower 19
+     of the 38 rows, with the sleeper's legs and half of the raven's saw line. It can't be put away
+     without leaving. It covers 3 rows at 667 by 320, and none at 740 by 360.
+3. **The pasture can show one creature's picture over another's description.** Solve riddle 1, open the
+   pasture, and go to another page in that tab. In a second tab, press B, and then start riddle 2 and
+   solve it. In the first tab, press the browser's Back.
+   - Right: the last card shows the creature that's in the herd, as the second tab's does.
+   - Seen: the card reads "Tail 250%, Snout 180%", but its picture is still riddle 1's creature, with
+     ears of 290%, which has left the herd. The same happens if the browser freezes the first tab
+     meanwhile, but not if that tab keeps running. Opening the pasture afresh puts it right.
+
+### What else I tried, and found sound
+
+- The raven's answer to all 100 riddles, watched to the end. Each took its stated nights, and the saved
+  text never changed. A separate check of the riddles' data agreed with their ticket on the number of
+  parts, the large starting parts and the two that can't be woken together.
+- 200,000 shapes, born and grown to extremes, of which none reached the glacier or the ground. And
+  10,000 new blocks, each of which was all joined and held its sleeper.
+- Some 700 random moves with the sound on, odd young, and the window resized during replays. There was
+  no error, no record got worse, and the picture kept moving.
+- Blocked storage (play goes on, and the page says that it can't save), storage cleared by another tab,
+  the help opened in the middle of a drag, two mouse buttons at once, Caps Lock, Ctrl+C, a tap on a
+  zoomed phone, and the list held open through a winning night.
+
+### For the owner to decide
+
+These go on from the five above, which are still open.
+
+6. **Should a held C call the cow again and again?** Start riddle 1 and hold C for two and a half
+   seconds. Three nights pass, and only the last can be taken back.
+7. **Should two fingers on the ice lay salt?** A cell is 6 pixels wide on a phone, so a player may well
+   try to zoom in. At 390 by 800, spreading two fingers on the ice didn't zoom, and laid five pinches.
+8. **Must the full list of riddles open within a second on a slow phone?** With all 100 listed, it took
+   0.4 s here, and 2.1 s with the processor slowed to a quarter. No real phone was tried.
