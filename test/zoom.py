@@ -1,0 +1,163 @@
+#!/usr/bin/env python3
+"""A pinch lands on the cell that's drawn under the pointer, in a browser that's really zoomed.
+
+A page test's window is always a whole number of pixels wide, and a zoomed one often isn't. So this
+drives Chromium itself, over its DevTools pipe.
+"""
+import contextlib
+import functools
+import http.server
+import json
+import math
+import os
+import shutil
+import subprocess
+import tempfile
+import threading
+import time
+
+CHROMIUM = shutil.which("chromium") or shutil.which("google-chrome")
+COLUMNS, CELL_SIZE = 54, 12
+ON_THE_EARS = [(19, 7), (21, 7), (21, 9), (19, 9), (20, 8)]
+
+
+class Tab:
+    def __init__(self, chromium, address):
+        self.chromium, self.session, self.calls, self.unread = chromium, {}, 0, b""
+        self.target = self.call("Target.createTarget", url=address)["targetId"]
+        self.session = self.call("Target.attachToTarget", targetId=self.target, flatten=True)
+        while not self.ask("document.querySelector('#stage') != null"):
+            time.sleep(0.05)
+
+    def call(self, method, **params):
+        self.calls += 1
+        message = {"id": self.calls, "method": method, "params": params, **self.session}
+        self.chromium.stdin.write(json.dumps(message).encode() + b"\0")
+        while True:
+            while b"\0" not in self.unread:
+                more = self.chromium.stdout.read(65536)
+                assert more, "Chromium has gone"
+                self.unread += more
+            text, self.unread = self.unread.split(b"\0", 1)
+            reply = json.loads(text)
+            if reply.get("id") == self.calls:
+                assert "result" in reply, reply
+                return reply["result"]
+
+    def ask(self, script):
+        reply = self.call("Runtime.evaluate", expression=script, awaitPromise=True, returnByValue=True)
+        assert "exceptionDetails" not in reply, reply
+        return reply["result"].get("value")
+
+    def wait_for_picture(self):
+        self.ask("(async () => { for (let n = 0; n < 3; n++) await new Promise(requestAnimationFrame) })()")
+
+    def resize(self, width, height):
+        window = self.call("Browser.getWindowForTarget", targetId=self.target)
+        self.call("Browser.setWindowBounds", windowId=window["windowId"], bounds={"width": width, "height": height})
+        while self.ask("[outerWidth, outerHeight]") != [width, height]:
+            time.sleep(0.05)
+        self.wait_for_picture()
+
+    def click(self, x, y):
+        for kind in ["mousePressed", "mouseReleased"]:
+            self.call("Input.dispatchMouseEvent", type=kind, x=x, y=y, button="left", clickCount=1)
+
+    def press(self, key):
+        for kind in ["keyDown", "keyUp"]:
+            self.call("Input.dispatchKeyEvent", type=kind, key=key)
+
+
+@contextlib.contextmanager
+def open_game(address, display_scale, zoom):
+    with tempfile.TemporaryDirectory(ignore_cleanup_errors=True) as profile:
+        os.mkdir(f"{profile}/Default")
+        with open(f"{profile}/Default/Preferences", "w") as preferences:
+            json.dump({"partition": {"default_zoom_level": {"x": math.log(zoom, 1.2)}}}, preferences)
+
+        # Chromium reads its orders from file 3, and answers on file 4.
+        command = ["sh", "-c", 'exec "$@" 3<&0 4>&1 </dev/null >/dev/null 2>&1', "sh"]
+        command += [CHROMIUM, "--headless", "--disable-gpu", "--remote-debugging-pipe"]
+        command += [f"--user-data-dir={profile}", f"--force-device-scale-factor={display_scale}"]
+        if os.environ.get("STET_NO_BROWSER_SANDBOX") == "1":
+            command.append("--no-sandbox")
+        with subprocess.Popen(command, stdin=subprocess.PIPE, stdout=subprocess.PIPE, bufsize=0) as chromium:
+            try:
+                tab = Tab(chromium, address)
+                assert math.isclose(tab.ask("devicePixelRatio"), display_scale * zoom, rel_tol=1e-5)
+                yield tab
+            finally:
+                chromium.terminate()
+
+
+def pixel_of(column, row):
+    """A script for the canvas's own pixel there. It goes by the pen, and not by the page's sums."""
+    place = json.dumps({"x": column * CELL_SIZE, "y": row * CELL_SIZE})
+    return f"stage.getContext('2d').getTransform().transformPoint({place})"
+
+
+def click_at(tab, column, row):
+    tab.click(*tab.ask(f"""{{
+        const pixel = {pixel_of(column, row)}, box = stage.getBoundingClientRect();
+        [box.x + pixel.x * box.width / stage.width, box.y + pixel.y * box.height / stage.height]
+    }}"""))
+
+
+def is_white(tab, column, row):
+    return tab.ask(f"""{{
+        const pixel = {pixel_of(column, row)};
+        stage.getContext('2d').getImageData(pixel.x, pixel.y, 1, 1).data.every(level => level > 245)
+    }}""")
+
+
+def pinches(tab):
+    cells = tab.ask("JSON.parse(localStorage.world ?? 'null')?.dig.pinches ?? []")
+    return [(cell % COLUMNS, cell // COLUMNS) for cell in cells]
+
+
+def expect(seen, wanted, where):
+    assert seen == wanted, f"{where}: wanted {wanted}, but saw {seen}"
+
+
+def five_clicks_wake_the_ears(address, display_scale, zoom, window, scene_width):
+    where = f"{window} at {display_scale} by {zoom}"
+    with open_game(address, display_scale, zoom) as tab:
+        tab.resize(*window)
+        expect(round(tab.ask("stage.getBoundingClientRect().width"), 4), scene_width, where)
+        for column, row in ON_THE_EARS:
+            click_at(tab, column + 0.5, row + 0.5)
+        expect(pinches(tab), ON_THE_EARS, where)
+
+        # The white ring is two and a half cells from the last click, on every side.
+        tab.wait_for_picture()
+        ring = [(18, 8.5), (23, 8.5), (20.5, 6), (20.5, 11)]
+        expect([is_white(tab, *place) for place in ring], [True] * 4, where)
+
+        tab.press("c")
+        tab.press("s")
+        shown = "document.querySelectorAll('#hour, #part-ears .size, #part-wings :is(.size, small)')"
+        expect(tab.ask(f"[...{shown}].map(it => it.textContent)"), ["Evening 2", "160%", "100%", "frozen"], where)
+
+
+class QuietHandler(http.server.SimpleHTTPRequestHandler):
+    def log_message(self, *_):
+        pass
+
+
+def main():
+    if not CHROMIUM:
+        with open(os.environ["SKIP_FILE"], "w") as reason:
+            reason.write("Chromium isn't on the PATH")
+        return
+
+    handler = functools.partial(QuietHandler, directory=os.environ["SITE"])
+    server = http.server.ThreadingHTTPServer(("127.0.0.1", 0), handler)
+    threading.Thread(target=server.serve_forever, daemon=True).start()
+    address = f"http://127.0.0.1:{server.server_port}/"
+
+    five_clicks_wake_the_ears(address, 1.5, 1.1, (1056, 900), scene_width=639.9999)
+    five_clicks_wake_the_ears(address, 1, 2, (1919, 1400), scene_width=639.5)
+
+
+if __name__ == "__main__":
+    main()
