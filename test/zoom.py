@@ -10,6 +10,7 @@ import http.server
 import json
 import math
 import os
+import random
 import shutil
 import subprocess
 import tempfile
@@ -17,7 +18,7 @@ import threading
 import time
 
 CHROMIUM = shutil.which("chromium") or shutil.which("google-chrome")
-COLUMNS, CELL_SIZE = 54, 12
+COLUMNS, ROWS, CELL_SIZE = 54, 38, 12
 ON_THE_EARS = [(19, 7), (21, 7), (21, 9), (19, 9), (20, 8)]
 
 
@@ -26,8 +27,7 @@ class Tab:
         self.chromium, self.session, self.calls, self.unread = chromium, {}, 0, b""
         self.target = self.call("Target.createTarget", url=address)["targetId"]
         self.session = self.call("Target.attachToTarget", targetId=self.target, flatten=True)
-        while not self.ask("document.querySelector('#stage') != null"):
-            time.sleep(0.05)
+        self.wait_until("document.querySelector('#stage') != null")
 
     def call(self, method, **params):
         self.calls += 1
@@ -49,14 +49,22 @@ class Tab:
         assert "exceptionDetails" not in reply, reply
         return reply["result"].get("value")
 
+    def wait_until(self, condition):
+        deadline = time.monotonic() + 60
+        while not self.ask(condition):
+            assert time.monotonic() < deadline, f"it never came true that {condition}"
+            time.sleep(0.05)
+
     def wait_for_picture(self):
         self.ask("(async () => { for (let n = 0; n < 3; n++) await new Promise(requestAnimationFrame) })()")
 
     def resize(self, width, height):
-        window = self.call("Browser.getWindowForTarget", targetId=self.target)
-        self.call("Browser.setWindowBounds", windowId=window["windowId"], bounds={"width": width, "height": height})
-        while self.ask("[outerWidth, outerHeight]") != [width, height]:
-            time.sleep(0.05)
+        window = self.call("Browser.getWindowForTarget", targetId=self.target)["windowId"]
+        self.call("Browser.setWindowBounds", windowId=window, bounds={"width": width, "height": height})
+
+        # On a scaled display, the window may come out a pixel or two larger.
+        given = self.call("Browser.getWindowBounds", windowId=window)["bounds"]
+        self.wait_until(f"outerWidth == {given['width']} && outerHeight == {given['height']}")
         self.wait_for_picture()
 
     def click(self, x, y):
@@ -139,6 +147,26 @@ def five_clicks_wake_the_ears(address, display_scale, zoom, window, scene_width)
         expect(tab.ask(f"[...{shown}].map(it => it.textContent)"), ["Evening 2", "160%", "100%", "frozen"], where)
 
 
+def every_click_salts_its_cell(address, display_scale, zoom):
+    dice = random.Random(f"{display_scale} {zoom}")
+
+    # The picture changes where the page is 960 wide, and 640 if it's upright. Try both sides.
+    windows = [(round(960 * zoom) + step, round(740 * zoom) + 90) for step in [-1, 0, 1]]
+    windows += [(round(640 * zoom) + step, round(900 * zoom) + 90) for step in [-1, 0, 1]]
+    windows += [(round(dice.uniform(600, 1300) * zoom), round(dice.uniform(400, 900) * zoom) + 90) for _ in range(3)]
+    with open_game(address, display_scale, zoom) as tab:
+        for window in windows:
+            tab.resize(*window)
+
+            # A click that's just inside a corner of a cell shows up the least drift, either way.
+            cells = [(dice.randrange(8, COLUMNS), dice.randrange(8, ROWS)) for _ in range(4)]
+            for (column, row), inset in zip(cells, [0.02, 0.98] * 2):
+                click_at(tab, column + inset, row + inset)
+            expect(pinches(tab), cells, f"{window} at {display_scale} by {zoom}")
+            for _ in cells:
+                tab.press("u")
+
+
 class QuietHandler(http.server.SimpleHTTPRequestHandler):
     def log_message(self, *_):
         pass
@@ -157,6 +185,8 @@ def main():
 
     five_clicks_wake_the_ears(address, 1.5, 1.1, (1056, 900), scene_width=639.9999)
     five_clicks_wake_the_ears(address, 1, 2, (1919, 1400), scene_width=639.5)
+    for display_scale, zoom in [(1, 1), (1, 0.9), (1, 2), (1.25, 1.25), (1.5, 1.1), (2, 1.33)]:
+        every_click_salts_its_cell(address, display_scale, zoom)
 
 
 if __name__ == "__main__":
