@@ -75,8 +75,15 @@ task stop_pouring {
   }
 }
 
+// The picture and the pointer both go by this. In a zoomed window, other measures of the canvas
+// differ by a fraction of a pixel, which is enough to give quite another view.
+fn camera_of(canvas: HTMLCanvasElement) -> Camera {
+  Camera(F64(canvas.client_width), F64(canvas.client_height))
+}
+
 fn move_hand(event: PointerEvent) {
-  @hand = cell_under(Camera(event.width, event.height).point_at(xy(event.x, event.y)))
+  share = xy(event.x, event.y).over(xy(event.width, event.height))
+  @hand = cell_under(camera_of(document.element("canvas#stage")).point_at(share))
   cell = @hand else return
   held = @pour else return
   is_too_near = held.last is some(last) and distance_squared(last, cell) < pinch_spacing.pow(2)
@@ -115,9 +122,9 @@ fn fit(canvas: HTMLCanvasElement, pen: Pen) -> Camera {
     canvas.height = down
   }
 
-  camera = Camera(width, height)
-  scale = camera.scale * sharpness
-  pen.set_transform(scale, 0, 0, scale, -camera.low.x * scale, -camera.low.y * scale)
+  camera = camera_of(canvas)
+  scale = xy(F64(across), F64(down)).over(camera.high - camera.low)
+  pen.set_transform(scale.x, 0, 0, scale.y, -camera.low.x * scale.x, -camera.low.y * scale.y)
   pen.line_cap = :round
   pen.line_join = :round
   camera

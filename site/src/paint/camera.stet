@@ -1,8 +1,8 @@
 // Fits the scene to a canvas of any shape.
 import ../rules/point { Point, xy }
 
-// `low` and `high` are the corners of what's in view, and `scale` is CSS pixels to a unit.
-pub data Camera { low: Point, high: Point, scale: F64 }
+// `low` and `high` are the corners of what's in view, which fills the canvas.
+pub data Camera { low: Point, high: Point }
 
 // A narrow canvas gives up most of the cow, so that the ice stays large enough for a finger.
 pub fn Camera.new(width: F64, height: F64) -> Camera {
@@ -13,10 +13,11 @@ pub fn Camera.new(width: F64, height: F64) -> Camera {
 
   // Spare room goes mostly to the cow and the sky.
   low = xy(left, top) - (seen - xy(right - left, bottom - top)) * 0.8
-  Camera { low, high: low + seen, scale }
+  Camera { low, high: low + seen }
 }
 
-pub fn Camera.point_at(self, pixel: Point) -> Point { @low + pixel / @scale }
+// `share` says how far across and down the canvas the place is, from 0 to 1.
+pub fn Camera.point_at(self, share: Point) -> Point { @low + (@high - @low).times(share) }
 
-expect Camera(1080.0, 900.0).point_at(xy(330.0, 280.0)) == xy(0.0, 0.0)
-expect Camera(380.0, 450.0).point_at(xy(380.0, 450.0)) == xy(690.0, 620.0)
+expect Camera(1080.0, 900.0).point_at(xy(0.5, 0.25)) == xy(210.0, -55.0)
+expect Camera(380.0, 450.0).point_at(xy(1.0, 1.0)) == xy(690.0, 620.0)
