@@ -29,10 +29,13 @@ class Tab:
         self.session = self.call("Target.attachToTarget", targetId=self.target, flatten=True)
         self.wait_until("document.querySelector('#stage') != null")
 
-    def call(self, method, **params):
+    def send(self, method, **params):
         self.calls += 1
         message = {"id": self.calls, "method": method, "params": params, **self.session}
         self.chromium.stdin.write(json.dumps(message).encode() + b"\0")
+
+    def call(self, method, **params):
+        self.send(method, **params)
         while True:
             while b"\0" not in self.unread:
                 more = self.chromium.stdout.read(65536)
@@ -67,13 +70,15 @@ class Tab:
         self.wait_until(f"outerWidth == {given['width']} && outerHeight == {given['height']}")
         self.wait_for_picture()
 
+    # Each reply takes a frame, so these wait for only the last.
     def click(self, x, y):
-        for kind in ["mousePressed", "mouseReleased"]:
-            self.call("Input.dispatchMouseEvent", type=kind, x=x, y=y, button="left", clickCount=1)
+        self.send("Input.dispatchMouseEvent", type="mousePressed", x=x, y=y, button="left")
+        self.call("Input.dispatchMouseEvent", type="mouseReleased", x=x, y=y, button="left")
 
-    def press(self, key):
-        for kind in ["keyDown", "keyUp"]:
-            self.call("Input.dispatchKeyEvent", type=kind, key=key)
+    def type(self, keys):
+        for key in keys[:-1]:
+            self.send("Input.dispatchKeyEvent", type="keyDown", key=key)
+        self.call("Input.dispatchKeyEvent", type="keyDown", key=keys[-1])
 
 
 @contextlib.contextmanager
@@ -141,8 +146,7 @@ def five_clicks_wake_the_ears(address, display_scale, zoom, window, scene_width)
         ring = [(18, 8.5), (23, 8.5), (20.5, 6), (20.5, 11)]
         expect([is_white(tab, *place) for place in ring], [True] * 4, where)
 
-        tab.press("c")
-        tab.press("s")
+        tab.type("cs")
         shown = "document.querySelectorAll('#hour, #part-ears .size, #part-wings :is(.size, small)')"
         expect(tab.ask(f"[...{shown}].map(it => it.textContent)"), ["Evening 2", "160%", "100%", "frozen"], where)
 
@@ -163,8 +167,7 @@ def every_click_salts_its_cell(address, display_scale, zoom):
             for (column, row), inset in zip(cells, [0.02, 0.98] * 2):
                 click_at(tab, column + inset, row + inset)
             expect(pinches(tab), cells, f"{window} at {display_scale} by {zoom}")
-            for _ in cells:
-                tab.press("u")
+            tab.type("u" * len(cells))
 
 
 class QuietHandler(http.server.SimpleHTTPRequestHandler):
