@@ -1,7 +1,11 @@
 import json
-import test_tabs { BrowserTab, css, wait }
-import ./helpers { coat, color_of, open_game, open_last_evening, pass_night, salt, text_of }
+import test_tabs { BrowserTab, becomes_true, css, wait }
+import ./helpers {
+  coat, color_of, open_game, open_last_evening, open_on, pass_night, salt, saved_world, text_of,
+}
+import ./rules/book { riddle_at }
 import ./rules/build { Build }
+import ./rules/helpers as rule_helpers { play, world_with_raven }
 import ./rules/world { Creature, Kin, World }
 
 with test_tabs
@@ -106,4 +110,54 @@ test "a creature that's already free isn't said to be left in the ice" {
   expect not tab.is_visible("Leave Audla in the ice?")
   expect text_of(tab, "#hour, #sleeper h2") == "Evening 1 | Brimri"
     and tab.is_visible("Pasture (1)")
+}
+
+// The raven's pinches are laid for the night that solves riddle 1.
+fn fifth_evening() -> World {
+  var world = world_with_raven()
+  world.turn_to_riddle(1)
+  play(edit world, riddle_at(1).answer[..4])
+  for cell in riddle_at(1).answer[4] { world.sprinkle(cell) }
+  world
+}
+
+// Clicks or taps whatever is at this place in the window.
+fn press_at(tab: BrowserTab, x: F64, y: F64, by_finger: Bool) {
+  page = tab.bounding_box(css("main"))
+  if by_finger {
+    tab.finger_down(css("main"), x - page.x, y - page.y)
+    tab.finger_up()
+  } else {
+    tab.point_at(css("main"), x - page.x, y - page.y)
+    tab.pointer_down()
+    tab.pointer_up()
+  }
+}
+
+test "a click or a tap where Skip was, just after the winning night has ended, thaws nobody" {
+  set_time_limit(180s)
+  (width, height, by_finger) = each((1400, 900, false), (390, 800, true))
+  tab = open_on(fifth_evening())
+  tab.resize(width, height)
+  tab.click("Call the cow")
+  skip = tab.bounding_box("Skip")
+  expect becomes_true(20s, () => not tab.is_visible("Skip"))
+  press_at(tab, skip.x + skip.width / 2.0, skip.y + skip.height / 2.0, by_finger)
+  expect text_of(tab, "#outcome") == "Solved in 5 nights! That earns a feather."
+  expect tab.is_visible("Pasture (2)") and not tab.is_disabled("Take back the night")
+}
+
+test "Enter twice and Space on Skip only skip, and then Tab and Enter thaw the young" {
+  set_time_limit(120s)
+  tab = open_on(fifth_evening())
+  tab.click("Call the cow")
+  freed = saved_world(tab)
+  tab.focus("Skip")
+  for key in ["enter", "enter", "space"] { tab.press(key) }
+  expect text_of(tab, "#hour") == "Free on day 5" and saved_world(tab) == freed
+  tab.press("tab")
+  expect tab.is_focused("Thaw Brimri’s young")
+  tab.press("enter")
+  expect text_of(tab, "#hour, #sleeper small") == "Evening 1 | Young of Brimri, generation 2"
+  expect tab.count(css("dialog")) == 0
 }
