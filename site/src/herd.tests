@@ -1,11 +1,11 @@
 import json
-import test_tabs { BrowserTab, becomes_true, css, wait }
+import test_tabs { BoundingBox, BrowserTab, becomes_true, css, wait }
 import ./helpers {
   coat, color_of, open_game, open_last_evening, open_on, pass_night, salt, saved_world, text_of,
 }
 import ./rules/book { riddle_at }
 import ./rules/build { Build }
-import ./rules/helpers as rule_helpers { play, world_with_raven }
+import ./rules/helpers as rule_helpers { ninth_evening, play, world_with_raven }
 import ./rules/world { Creature, Kin, World }
 
 with test_tabs
@@ -160,4 +160,78 @@ test "Enter twice and Space on Skip only skip, and then Tab and Enter thaw the y
   tab.press("enter")
   expect text_of(tab, "#hour, #sleeper small") == "Evening 1 | Young of Brimri, generation 2"
   expect tab.count(css("dialog")) == 0
+}
+
+// Calls the cow, and waits for the night to end. Skip can move as the words above it change.
+fn places_of_skip(tab: BrowserTab) -> List<BoundingBox> {
+  var places = List<BoundingBox>()
+  tab.click("Call the cow")
+  while tab.is_visible("Skip") {
+    place = tab.bounding_box("Skip")
+    if not places.has(place) { places.push(place) }
+    wait(800ms)
+  }
+
+  places
+}
+
+// The first has a morning, with the longest heading. The second is lost, and offers Try again.
+test "after a freeing night, no press on any place where Skip has been changes the world" {
+  set_time_limit(240s)
+  tab = open_on(each(ninth_evening(144, :grown_free), ninth_evening(149, :licked_free)))
+  tab.set_frame_rate(1)
+  for (width, height) in [(280, 653), (390, 800), (568, 320), (1000, 700)] {
+    tab.resize(width, height)
+    places = places_of_skip(tab)
+    freed = saved_world(tab)
+    expect freed.dig.is_free() and not places.is_empty()
+    for place in places {
+      for x in [place.x + 1.0, place.x + place.width - 1.0] {
+        for y in [place.y + 1.0, place.y + place.height - 1.0] {
+          press_at(tab, x, y, width < 600)
+          expect (width, saved_world(tab) == freed) == (width, true)
+        }
+      }
+    }
+
+    wait(1s)
+    tab.click("Take back the night")
+    wait(1s)
+  }
+}
+
+test "nor do Enter and Space, however the player came to the end of that night" {
+  set_time_limit(240s)
+  tab = open_on(ninth_evening(149, :licked_free))
+  tab.set_frame_rate(1)
+  tab.resize(568, 320)
+
+  pass_night(tab)
+  freed = saved_world(tab)
+  wait(1s)
+
+  // The focus is left on a button that the night will bring back to life.
+  tab.click("Take back the night")
+  tab.press("c")
+  match each("wait", "s", "skip", "reload", "raven") {
+    "wait" => wait(10s)
+    "s" => tab.press("s")
+    "skip" => tab.press_in("Skip", "space")
+    "reload" => tab.reload()
+    else => {
+      tab.click("Riddles")
+      tab.click("Watch the raven: riddle 1")
+      for _ in 0..11 { tab.press("enter") }
+    }
+  }
+
+  hour = tab.bounding_box(css("#hour"))
+  for key in ["enter", "space", "enter"] {
+    tab.press(key)
+    wait(2s)
+    expect text_of(tab, "#hour") == "Free on day 9" and saved_world(tab) == freed
+  }
+
+  // Space mustn't scroll another button to where Skip was.
+  expect tab.bounding_box(css("#hour")) == hour
 }
