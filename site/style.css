@@ -6,6 +6,7 @@
   --font-heading: "Iowan Old Style", "Palatino Linotype", Palatino, Georgia, serif;
   --radius: 10px;
   --night: #131735;
+  --skip-width: 6rem;
   background: var(--night);
 }
 
@@ -44,8 +45,6 @@ button:not(.primary, .danger):enabled:hover { background: #ffffff2b; }
 .corner { position: absolute; top: 10px; right: 10px; display: flex; gap: 6px; }
 
 .scene .corner button { background: #13173580; }
-
-.choices { display: grid; gap: 6px; }
 
 .heading { display: flex; align-items: baseline; justify-content: space-between; gap: 8px; }
 

@@ -68,8 +68,8 @@ view Page() {
           <WhoIsNext/>
         } else {
           <Controls/>
+          <TakeBackNight/>
         }
-        if not game.is_watching { <TakeBackNight/> }
       </section>
       if not game.is_watching { <Outcome/> }
       <section>

@@ -11,6 +11,6 @@
 
 .pinches .spent { opacity: 0.15; }
 
-.buttons { display: grid; grid-template-columns: 1fr 6rem; gap: 8px; }
+.buttons { display: grid; grid-template-columns: 1fr var(--skip-width); gap: 8px; }
 
 button { min-height: 42px; }

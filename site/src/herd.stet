@@ -1,16 +1,24 @@
 // The creatures that have walked free, and the choice of who's next.
+import icons { Icon }
 import widgets/dialog
+import ./controls { TakeBackNight }
 import ./game { Next }
 import ./portrait { Portrait }
 import ./rules/dig { Dig }
 import ./story { descent_of, features_of }
 
+// A press that was meant for Skip may come at any time after the night has ended. So some words
+// that do nothing take Skip's side of the panel, and the focus.
 pub view WhoIsNext() {
   <div class="choices">
-    <button class="primary" autofocus on.click={game.turn_to(:young(game.herd.size - 1))}>
+    <p class="freed" tabindex="-1" autofocus on.keydown.space={event.prevent_default()}>
+      <Icon name={icons.paw_print}/>"{game.world.kin.name} has joined the herd."
+    </p>
+    <button class="primary" on.click={game.turn_to(:young(game.herd.size - 1))}>
       "Thaw {game.world.kin.name}’s young"
     </button>
     <button on.click={game.turn_to(:stranger)}>"Thaw a stranger"</button>
+    <TakeBackNight/>
   </div>
 }
 

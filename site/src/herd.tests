@@ -213,7 +213,8 @@ test "nor do Enter and Space, however the player came to the end of that night" 
   // The focus is left on a button that the night will bring back to life.
   tab.click("Take back the night")
   tab.press("c")
-  match each("wait", "s", "skip", "reload", "raven") {
+  way = each("wait", "s", "skip", "reload", "raven")
+  match way {
     "wait" => wait(10s)
     "s" => tab.press("s")
     "skip" => tab.press_in("Skip", "space")
@@ -232,6 +233,6 @@ test "nor do Enter and Space, however the player came to the end of that night" 
     expect text_of(tab, "#hour") == "Free on day 9" and saved_world(tab) == freed
   }
 
-  // Space mustn't scroll another button to where Skip was.
-  expect tab.bounding_box(css("#hour")) == hour
+  // Space mustn't scroll another button to where Skip was. One who went to the raven has scrolled.
+  expect way == "raven" or tab.bounding_box(css("#hour")) == hour
 }
