@@ -1,7 +1,9 @@
+import json
 import test_tabs { css, wait }
-import ./helpers { on_the_ears, open_game, open_with_ice, pass_night, salt, text_of }
+import ./helpers { on_the_ears, open_game, open_on, open_with_ice, pass_night, salt, text_of }
 import ./rules/footprint { Footprint }
 import ./rules/grid { column_of, row_of }
+import ./rules/helpers as rule_helpers { ears_in_the_sky }
 import ./rules/ice { Ice }
 import ./rules/world { World }
 
@@ -56,4 +58,31 @@ test "at dawn, ears that are clear have no snowflake for the ice that they're ab
   tab.click("Call the cow")
   expect text_of(tab, "#hour, #part-ears :is(.size, small)") == "Morning 2 | 100% | 100% clear"
   expect tab.count(css(".held")) == 8 and tab.count(css("#part-ears .held")) == 0
+}
+
+test "ears that are pushed into the sky wake once half of all of them is clear" {
+  set_time_limit(120s)
+  tab = open_on(ears_in_the_sky())
+  ears = "#hour, #part-ears :is(.size, small)"
+  expect text_of(tab, ears) == "Evening 7 | 90% | 42% clear"
+  pass_night(tab)
+  expect text_of(tab, ears) == "Evening 8 | 90% | +15 next"
+  pass_night(tab)
+  expect text_of(tab, "#hour, :is(#part-ears, #part-horns, #part-head) .size")
+    == "Evening 9 | 105% | 185% | 275%"
+}
+
+test "ears that were saved asleep in the sky open asleep, and grow after the next night" {
+  set_time_limit(120s)
+  var world = ears_in_the_sky()
+  _ = world.pass_night()
+  asleep = `{"born":{"sizes":[90,110,90,110,110,90,100,90,100]},`
+    + `"build":{"sizes":[90,170,90,260,310,90,100,90,100]},`
+    + `"day":8,"days_uncovered":[null,5,null,2,1,null,null,null,null]}`
+  tab = open_game()
+  tab.store(:local, "world", json.encode(world).replace(json.encode(world.dig.sleeper), asleep))
+  tab.reload()
+  expect text_of(tab, "#hour, #part-ears:not(.warm) .size") == "Evening 8 | 90%"
+  pass_night(tab)
+  expect text_of(tab, "#hour, #part-ears .size") == "Evening 9 | 105%"
 }

@@ -134,3 +134,18 @@ pub fn Oddity.sleeper(self) -> Sleeper {
     :giant => grown_toward(Build(_ => 300), Build(_ => 500))
   }
 }
+
+// A try at riddle 2 on its seventh evening. The head has pushed the sleeping ears into the sky.
+pub fn ears_in_the_sky() -> World {
+  var world = world_with_raven()
+  world.turn_to_riddle(2)
+  first = [(17, 17), (19, 16), (17, 18)]
+  second = [(16, 12), (14, 11), (16, 8), (14, 9), (17, 12), (16, 13), (16, 11), (12, 9), (16, 8)]
+  play(edit world, [
+    first.map(((column, row)) => at(column, row)),
+    second.map(((column, row)) => at(column, row)),
+    [], [], [], [],
+  ])
+
+  world
+}
