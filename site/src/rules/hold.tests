@@ -1,6 +1,9 @@
+import ./anatomy { figure_of, frozen_pose }
 import ./build { Build }
-import ./grid { column_of, row_of, rows }
-import ./helpers { at }
+import ./footprint { bed_for }
+import ./grid { cell_at, column_of, row_of, rows }
+import ./helpers { Oddity, at, grown_toward }
+import ./point { xy }
 import ./sleeper { Sleeper }
 
 fn holds_in(ice: Ice) -> List<Cell> { last_holds(ice, Footprint(Sleeper(Build.ordinary()))) }
@@ -75,4 +78,53 @@ test "when six cells would free a sleeper, the rings are enough to, and each is 
 test "a bridge of six cells is ringed, and one of seven isn't" {
   expect holds_in(cut_ice([], [10, 11, 12, 13, 14, 15])).size == 6
   expect holds_in(cut_ice([], [10, 11, 12, 13, 14, 15, 16])).is_empty()
+}
+
+// Counts squares over the whole picture of the sleeper, wherever the grid may end. For each part,
+// it gives how many are clear, and how many there are.
+fn plain_shares(sleeper: Sleeper, ice: Ice) -> List<(Int, Int)> {
+  bed = bed_for(sleeper.born)
+  figure = figure_of(sleeper.build, frozen_pose)
+  corner = (bed.origin + figure.bounds().low * bed.scale) / 12.0
+  var shown = List.filled(9, List<Bool>()), touched = List.filled(9, List<Bool>())
+  for row in corner.y.to_int_clamped() - 2..40 {
+    for column in corner.x.to_int_clamped() - 2..56 {
+      middle = xy(F64(column * 12 + 6), F64(row * 12 + 6))
+      here = figure.limbs.filter(limb => limb.discs.any(disc => {
+        (bed.origin + disc.middle * bed.scale - middle).length() <= disc.radius * bed.scale + 6.0
+      }))
+
+      is_clear = cell_at(column, row).map(cell => not ice.covers(cell)) else true
+      if here.last() is some(front) { shown[Int(front.part)].push(is_clear) }
+      for part in Set.of(here.map(limb => limb.part)) { touched[Int(part)].push(is_clear) }
+    }
+  }
+
+  List.filled_by(9, part => {
+    squares = if shown[part].is_empty() { touched[part] } else { shown[part] }
+    (squares.count(is_clear => is_clear), squares.size)
+  })
+}
+
+fn expect_plain_shares(sleeper: Sleeper, ice: Ice) {
+  footprint = Footprint(sleeper)
+  expect Part.all.map(part => (percent_clear(part, ice, footprint), is_bare(part, ice, footprint)))
+    == plain_shares(sleeper, ice).map(((clear, all)) => (100 * clear / all, 2 * clear >= all))
+}
+
+test "a part's figure, and whether it's bare, go by all of it, in the grid or beyond" (
+  born: Build,
+  build: Build,
+  cleared: List<Row>,
+) {
+  ice = Ice(cell => if cleared.has(row_of(cell)) { 0 } else { 50 })
+  expect_plain_shares(grown_toward(born, build), ice)
+}
+
+test "so they do for the oddest shapes, with ice on every cell of the grid" (oddity: Oddity) {
+  expect_plain_shares(oddity.sleeper(), Ice(_ => 50))
+}
+
+test "no part of a newborn is in the open" (born: Build) {
+  expect plain_shares(Sleeper(born), Ice(_ => 50)).all(((clear, _)) => clear == 0)
 }
