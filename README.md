@@ -78,7 +78,9 @@ a panic. These things are only tested, for every rule below:
   and a part's full size. The proofs take these from the code.
 - **Which cells a part has.** The block's face is a grid. A part has each cell whose middle is within
   half a cell of where it's drawn, unless a part in front has that cell. A part that's wholly hidden
-  keeps all of its cells. Whatever sticks out beyond the grid, into the sky, isn't counted.
+  keeps all of its cells. The cells go on beyond the grid, into the sky, when it comes to how much of
+  a part is clear. For what holds a part and what its growth melts, only the grid is looked at, so a
+  part that shows nowhere in the grid counts as wholly hidden.
 - **That a new block is all joined to the glacier,** and so holds its sleeper.
 
 **The cow always licks the saltiest surface her tongue can reach.** Her reach is seven cells from
@@ -97,9 +99,9 @@ she lands on ice. With no salt anywhere, she rests.
   a lick takes or moves.
 
 **A body part grows only on days after it has been uncovered.** A part is uncovered once at least
-half of its cells are clear of ice. Since the sky above the grid isn't counted, a part that's pushed up
-there can look more than half clear and still be asleep. A night whose licking frees the creature has
-no morning, so it uncovers and grows nothing.
+half of all its cells are clear of ice, and any that stick out beyond the grid are clear. A night
+whose licking frees the creature has no morning, so it uncovers and grows nothing. A dig that was saved
+with a part half clear but asleep opens so, and the part wakes at the next dawn.
 
 - Proved: a part that has grown was uncovered on an earlier day.
 - Proved: a part becomes uncovered just when it's half clear, either at dawn or after the morning's

@@ -2,7 +2,7 @@
 import ./anatomy { Disc, figure_of, frozen_pose }
 import ./build { Build, Part, part_count }
 import ./grid { Cell, cell_at }
-import ./point { Point, block_height, block_width, cell_size, middle_of, xy }
+import ./point { Point, block_height, block_width, cell_size, middle_at, xy }
 import ./sleeper { Sleeper, full_size }
 
 // A disc touches a cell if it comes this near to the cell's middle.
@@ -24,31 +24,55 @@ pub fn bed_for(born: Build) -> Bed {
   Bed { origin: (bed_low + bed_high - (low + high) * scale) / 2.0, scale }
 }
 
-pub type Footprint { cells: List<List<Cell>> }
-  claim @cells.size == part_count
+// A cell of the grid, or one that it would have if it went on into the sky.
+data Place { column: Int, row: Int }
 
-// Where parts overlap, a cell belongs to the one in front, since that's the one that a player sees.
-// A part that's wholly hidden keeps all of its cells.
+// All of a part: its cells in the grid, and how many more it has beyond.
+pub data Extent { cells: List<Cell>, beyond: Size }
+
+pub type Footprint { cells: List<List<Cell>>, extents: List<Extent> }
+  claim @cells.size == part_count and @extents.size == part_count
+
 pub fn Footprint.new(sleeper: Sleeper) -> Footprint {
   bed = bed_for(sleeper.born)
-  var in_front = Map<Cell, Part>(), touched = List.filled(part_count, Set<Cell>())
+  var in_front = Map<Place, Part>(), touched = List.filled(part_count, Set<Place>())
   for limb in figure_of(sleeper.build, frozen_pose).limbs {
-    for cell in touched_by(limb.discs, bed) {
-      in_front[cell] = limb.part
-      touched[Int(limb.part)].add(cell)
+    for place in touched_by(limb.discs, bed) {
+      in_front[place] = limb.part
+      touched[Int(limb.part)].add(place)
     }
   }
 
   cells = Part.all.map(part => {
-    all = touched[Int(part)].keys()
-    seen = all.filter(cell => in_front.get(cell) == part)
-    if seen.is_empty() { all } else { seen }
+    in_grid = touched[Int(part)].keys().filter(place => place.cell() is not none)
+    belonging_to(part, in_grid, in_front).filter_map(place => place.cell())
   })
 
-  Footprint { cells }
+  extents = Part.all.map(part => {
+    places = belonging_to(part, touched[Int(part)].keys(), in_front)
+    Extent {
+      cells: places.filter_map(place => place.cell()),
+      beyond: places.count(place => place.cell() is none),
+    }
+  })
+
+  Footprint { cells, extents }
 }
 
+// Where parts overlap, a cell belongs to the one in front, since that's the one that a player sees.
+// A part that's wholly hidden keeps all of its cells.
+fn belonging_to(part: Part, touched: [Place], in_front: Map<Place, Part>) -> List<Place> {
+  seen = touched.filter(place => in_front.get(place) == part)
+  if seen.is_empty() { touched } else { seen }
+}
+
+fn Place.cell(self) -> Cell? { cell_at(@column, @row) }
+
+// The cells by which ice can hold a part. What's beyond the grid has no say in these, so a part
+// that shows only out there keeps its hidden cells.
 pub fn Footprint.cells_of(self, part: Part) -> [Cell] { @cells[Int(part)] }
+
+pub fn Footprint.extent_of(self, part: Part) -> read Extent { @extents[Int(part)] }
 
 pub fn Footprint.parts_at(self, cell: Cell) -> List<Part> {
   claim every part: Part { result.has(part) == @cells_of(part).has(cell) }
@@ -56,20 +80,21 @@ pub fn Footprint.parts_at(self, cell: Cell) -> List<Part> {
   Part.all.filter(part => @cells_of(part).has(cell))
 }
 
-fn touched_by(discs: [Disc], bed: Bed) -> List<Cell> {
-  var cells = Set<Cell>()
+fn touched_by(discs: [Disc], bed: Bed) -> List<Place> {
+  var places = Set<Place>()
   for disc in discs {
     middle = bed.origin + disc.middle * bed.scale
     radius = disc.radius * bed.scale + touching_distance
     for row in line_at(middle.y - radius)..=line_at(middle.y + radius) {
       for column in line_at(middle.x - radius)..=line_at(middle.x + radius) {
-        cell = cell_at(column, row) else continue
-        if (middle_of(cell) - middle).length() <= radius { cells.add(cell) }
+        if (middle_at(column, row) - middle).length() <= radius {
+          places.add(Place { column, row })
+        }
       }
     }
   }
 
-  cells.keys()
+  places.keys()
 }
 
 // The row or the column that a coordinate is in.

@@ -144,7 +144,10 @@ pub fn ears_in_the_sky() -> World {
   play(edit world, [
     first.map(((column, row)) => at(column, row)),
     second.map(((column, row)) => at(column, row)),
-    [], [], [], [],
+    [],
+    [],
+    [],
+    [],
   ])
 
   world

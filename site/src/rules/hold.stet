@@ -29,17 +29,25 @@ pub fn ice_on(part: Part, ice: Ice, footprint: Footprint) -> Int {
 pub fn percent_clear(part: Part, ice: Ice, footprint: Footprint) -> Int {
   claim 0 <= result <= 100 and (result >= 50) == is_bare(part, ice, footprint)
 
-  cells = footprint.cells_of(part).size
-  if cells == 0 { 100 } else { 100 * (cells - ice_on(part, ice, footprint)) / cells }
+  (clear, all) = share_clear(part, ice, footprint)
+  if all == 0 { 100 } else { 100 * clear / all }
 }
 
-// A part counts as uncovered once at least half of it is clear.
+// A part counts as uncovered once at least half of it is clear. There's no ice beyond the grid.
 pub fn is_bare(part: Part, ice: Ice, footprint: Footprint) -> Bool {
-  spec cells = footprint.cells_of(part)
-  claim result
-    == (cells.count(cell => not ice.covers(cell)) >= cells.count(cell => ice.covers(cell)))
+  spec extent = footprint.extent_of(part)
+  spec in_the_open = extent.beyond + extent.cells.count(cell => not ice.covers(cell))
+  claim result == (in_the_open >= extent.cells.count(cell => ice.covers(cell)))
 
-  2 * ice_on(part, ice, footprint) <= footprint.cells_of(part).size
+  (clear, all) = share_clear(part, ice, footprint)
+  2 * clear >= all
+}
+
+// How many of a part's cells are clear, and how many it has, in the grid and beyond.
+fn share_clear(part: Part, ice: Ice, footprint: Footprint) -> (Int, Int) {
+  extent = footprint.extent_of(part)
+  all = extent.cells.size + extent.beyond
+  (all - extent.cells.count(cell => ice.covers(cell)), all)
 }
 
 // The last few cells that hold a sleeper are easy to miss. These are the ones on the sleeper
