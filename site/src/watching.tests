@@ -1,8 +1,10 @@
-import test_tabs { BrowserTab, TestColor, becomes_true, css, wait }
+import test_tabs { BoundingBox, BrowserTab, TestColor, becomes_true, css, wait }
 import ./helpers { color_of, on_the_ears, open_game, open_on, salt, saved_world, text_of }
+import ./paint/camera { Camera }
 import ./rules/book { riddle_at }
 import ./rules/grid { column_of, row_of }
 import ./rules/helpers as rule_helpers { at, play, world_with_records }
+import ./rules/point { block_height, block_width, xy }
 import ./rules/world { World }
 
 with test_tabs
@@ -136,4 +138,39 @@ test "on a phone, the ice and the buttons come into view for a riddle, and for t
   (stage, button) = (tab.bounding_box(css("#stage")), tab.bounding_box(next))
   expect stage.y >= 0.0 and button.y + button.height < 720.0
   expect not tab.overflows_horizontally(css("html"))
+}
+
+// Where the 54 columns and 38 rows are in the window.
+fn block_in(tab: BrowserTab) -> BoundingBox {
+  stage = tab.bounding_box(css("#stage"))
+  camera = Camera(stage.width.round(), stage.height.round())
+  scale = xy(stage.width, stage.height).over(camera.high - camera.low)
+  BoundingBox {
+    x: stage.x - camera.low.x * scale.x,
+    y: stage.y - camera.low.y * scale.y,
+    width: block_width * scale.x,
+    height: block_height * scale.y,
+  }
+}
+
+fn is_in_window(box: BoundingBox, width: Int, height: Int) -> Bool {
+  box.x >= 0.0
+    and box.y >= 0.0
+    and box.x + box.width <= F64(width)
+    and box.y + box.height <= F64(height)
+}
+
+test "on a small phone, the banner leaves all of the block in sight, and leads back to the dig" {
+  set_time_limit(120s)
+  (width, height) = each((568, 320), (667, 320), (667, 375), (320, 568))
+  tab = open_on(third_evening())
+  tab.resize(width, height)
+  watch_first_riddle(tab)
+  wait(1s)
+  (block, banner) = (block_in(tab), tab.bounding_box(css(".banner")))
+  expect block.y + block.height <= banner.y
+  expect is_in_window(block, width, height) and is_in_window(banner, width, height)
+  expect tab.is_visible("You’re watching the raven.")
+  tab.tap("Back to my dig")
+  expect text_of(tab, "#hour, #salt-left") == "Evening 3 | 11 pinches"
 }
