@@ -1,3 +1,4 @@
+import random
 import test_tabs { BoundingBox, BrowserTab, TestColor, becomes_true, css, wait }
 import ./helpers { color_of, on_the_ears, open_game, open_on, salt, saved_world, text_of }
 import ./paint/camera { Camera }
@@ -173,4 +174,30 @@ test "on a small phone, the banner leaves all of the block in sight, and leads b
   expect tab.is_visible("You’re watching the raven.")
   tab.tap("Back to my dig")
   expect text_of(tab, "#hour, #salt-left") == "Evening 3 | 11 pinches"
+}
+
+test "at any size, nothing lies over the raven's block, and the way back can be seen" {
+  set_time_limit(240s)
+  tab = open_on(third_evening())
+  tab.set_frame_rate(1)
+  watch_first_riddle(tab)
+  var dice = random.new(1)
+  var sizes: List<(Int, Int)> = [(480, 320), (568, 260), (280, 653), (320, 480)]
+  for _ in 0..12 {
+    sizes.push((520 + dice.below(500), 260 + dice.below(240)))
+    sizes.push((280 + dice.below(200), 480 + dice.below(400)))
+  }
+
+  // These are the canvas, the boxes that hold it, and a frame that's clear inside.
+  others = css("main :not(.scene, #stage, .frame, .sr-only)")
+  for (width, height) in sizes {
+    tab.resize(width, height)
+    tab.focus(css("#stage"))
+    block = block_in(tab)
+    (words, way_back) = (tab.bounding_box(css("#watching")), tab.bounding_box("Back to my dig"))
+    over = tab.bounding_boxes(others).filter(box => box.overlaps(block))
+    cut_off = [block, words, way_back].filter(box => not is_in_window(box, width, height))
+    expect (width, height, over, cut_off) == (width, height, [], [])
+    expect not words.overlaps(way_back) and not tab.overflows_horizontally(css(".banner"))
+  }
 }
