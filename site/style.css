@@ -17,9 +17,11 @@ main {
   background: var(--night);
 }
 
-.scene { position: relative; min-height: 0; }
+/* The second row is for the raven's banner. */
+.scene { position: relative; display: grid; grid-template: 1fr auto / 100%; min-height: 0; container-type: size; }
 
-#stage { position: absolute; width: 100%; height: 100%; }
+/* At least 18% of the picture is below the block, so only that much may go under the banner. */
+#stage { position: absolute; grid-area: 1 / 1 / 2 / 2; width: 100%; height: min(100cqh, 121%); }
 
 #stage.salting { cursor: crosshair; touch-action: none; }
 

@@ -12,13 +12,12 @@ pub fn go_back() {
 
 // The way back is below the ice, so that the second half of a double click lands on nothing.
 pub view RavensFrame() {
-  <div class="frame">
-    <div class="banner">
-      <p id="watching"><b>"You’re watching the raven. "</b>"This isn’t your dig."</p>
-      <button class="primary" autofocus={game.shot.beat == :gone} on.click={go_back()}>
-        "Back to my dig"
-      </button>
-    </div>
+  <div class="frame"></div>
+  <div class="banner">
+    <p id="watching"><b>"You’re watching the raven. "</b>"This isn’t your dig."</p>
+    <button class="primary" autofocus={game.shot.beat == :gone} on.click={go_back()}>
+      "Back to my dig"
+    </button>
   </div>
 }
 
