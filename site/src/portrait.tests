@@ -1,0 +1,34 @@
+import json
+import test_tabs { BrowserTab, TestColor, css }
+import ./helpers { open_game, open_on, text_of }
+import ./rules/helpers as rule_helpers { solve, world_with_raven }
+
+with test_tabs
+
+// The colors at 20 places across the middle of a card's picture.
+fn picture_on(tab: BrowserTab, card: Str) -> List<TestColor> {
+  canvas = css("{card} canvas")
+  box = tab.bounding_box(canvas)
+  List.filled_by(20, at => {
+    tab.color_at(canvas, box.width * F64(3 + at % 5) / 10.0, box.height * F64(1 + at / 5) / 5.0)
+  })
+}
+
+// A tab that's frozen, or comes back by Back, hears of all that it has missed at once.
+test "a pasture that missed one creature going and another coming shows the new one" {
+  set_time_limit(120s)
+  var world = world_with_raven()
+  solve(edit world, 1)
+  tab = open_on(world)
+  tab.click("Pasture (2)")
+  last = "dialog li:last-child"
+  long_eared = picture_on(tab, last)
+
+  world.take_back_night()
+  solve(edit world, 2)
+  tab.store(:local, "world", json.encode(world))
+  other = open_game()
+  other.click("Pasture (2)")
+  expect text_of(tab, "{last} p") == "Tail 250%, Snout 180%"
+  expect picture_on(tab, last) == picture_on(other, last) and picture_on(other, last) != long_eared
+}
