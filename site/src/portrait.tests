@@ -1,7 +1,10 @@
 import json
+import random
 import test_tabs { BrowserTab, TestColor, css }
 import ./helpers { open_game, open_on, text_of }
+import ./rules/build { Build, Part }
 import ./rules/helpers as rule_helpers { solve, world_with_raven }
+import ./rules/world { Creature, Kin, World }
 
 with test_tabs
 
@@ -31,4 +34,29 @@ test "a pasture that missed one creature going and another coming shows the new 
   other.click("Pasture (2)")
   expect text_of(tab, "{last} p") == "Tail 250%, Snout 180%"
   expect picture_on(tab, last) == picture_on(other, last) and picture_on(other, last) != long_eared
+}
+
+test "however the herd changes under an open gallery, a card looks as it does when opened afresh" {
+  set_time_limit(180s)
+  (gallery, card) = each(("Pasture (1)", "dialog li"), ("Wishes (1/8)", "#wish-hare"))
+  (tab, no_herd) = (open_game(), json.encode(World()))
+  var dice = random.new(1), hue = 0, build = Build(part => if part == :ears { 300 } else { 100 })
+  var earlier = List<TestColor>()
+  for round in 0..4 {
+    // The coat changes, then the shape, and then both. It's always a hare, and never renamed.
+    if round % 2 == 1 { hue = (hue + 60 + dice.below(240)) % 360 }
+    if round >= 2 {
+      sizes = Part.all.map(part => dice.below(120) + if part == :ears { 220 } else { 50 })
+      build = Build(part => sizes[Int(part)])
+    }
+
+    herd = json.encode([Creature { kin: Kin { name: "Elder", hue }, build }])
+    tab.store(:local, "world", no_herd.replace(`"herd":[]`, `"herd":` + herd))
+    if round == 0 { tab.click(gallery) }
+    left_open = picture_on(tab, card)
+    tab.press("escape")
+    tab.click(gallery)
+    expect left_open == picture_on(tab, card) and left_open != earlier
+    earlier = left_open
+  }
 }
