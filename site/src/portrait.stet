@@ -6,9 +6,10 @@ import ./rules/point { xy }
 
 const size = xy(400.0, 300.0)
 
-// It's painted once, so give it a new key to show another creature.
+// A canvas is painted once, as it appears, so its key has all that's painted.
 pub view Portrait(build: Build, hue: Int) {
   <canvas
+    key={(copy build, hue)}
     width="400"
     height="300"
     aria-hidden="true"
