@@ -72,8 +72,8 @@ class Tab:
 
     # Each reply takes a frame, so these wait for only the last.
     def click(self, x, y):
-        self.send("Input.dispatchMouseEvent", type="mousePressed", x=x, y=y, button="left")
-        self.call("Input.dispatchMouseEvent", type="mouseReleased", x=x, y=y, button="left")
+        self.send("Input.dispatchMouseEvent", type="mousePressed", x=x, y=y, button="left", clickCount=1)
+        self.call("Input.dispatchMouseEvent", type="mouseReleased", x=x, y=y, button="left", clickCount=1)
 
     def type(self, keys):
         for key in keys[:-1]:
