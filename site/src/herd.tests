@@ -180,7 +180,9 @@ test "after a freeing night, no press on any place where Skip has been changes t
   set_time_limit(240s)
   tab = open_on(each(ninth_evening(144, :grown_free), ninth_evening(149, :licked_free)))
   tab.set_frame_rate(1)
-  for (width, height) in [(280, 653), (390, 800), (568, 320), (1000, 700)] {
+
+  // In the last two, Skip is at the foot of the window, so moving the focus can scroll the page.
+  for (width, height) in [(280, 653), (390, 800), (568, 320), (1000, 700), (320, 575), (568, 250)] {
     tab.resize(width, height)
     places = places_of_skip(tab)
     freed = saved_world(tab)
