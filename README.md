@@ -7,8 +7,8 @@ an early ear can become immense.
 It's a web page written in Stet, and drawn on a 2D canvas. Stet's pages are experimental, and this
 one has been tried only in Chromium.
 
-    stet run --watch    # serves it at http://127.0.0.1:8080
-    stet test           # the page's tests need Chromium
+    stet run --watch      # serves it at http://127.0.0.1:8080
+    stet test --scripts   # the page's tests need Chromium, and test/zoom.py needs Python too
     stet prove
 
 ## How to play
@@ -19,6 +19,8 @@ one has been tried only in Chromium.
   points in one life, and can reach 500%. As it grows, it melts its own way through the ice.
 - Free the creature by licking all of it clear, or by sawing its ice off the glacier. It joins the
   pasture, and you can go on with its young, with any earlier creature's, or with a stranger.
+- Once a freeing night has ended or been skipped, a late click on Skip's place, or another Enter or
+  Space, does nothing. The buttons that thaw are to its left, and Tab goes to the first of them.
 - The world has eight wishes, from a hare to a dragon. Each one that you grant adds something to the
   picture, such as the moon.
 
@@ -41,6 +43,7 @@ for two to four parts in ranges 30 points wide, within the raven's own number of
   ranges stay on the gauges until you turn to another sleeper.
 - **Watch the raven** plays its answer an evening at a time. C steps on, S skips a night and Escape
   stops. Your own dig, the pasture and the wishes are out of sight until then, or until a reload.
+  On a small screen the picture shrinks, so that the raven's banner stays below the block.
 
 ## Taking back the night
 
@@ -66,21 +69,27 @@ back pinches only.
   isn't in the herd. Play can't make either.
 - The records are saved with the world, so they go if it's erased or can't be read. A tab that's still
   running the page from before the riddles drops them when it saves, so reload any such tab.
+- A double click on a button that closes a list, such as a riddle's **Start**, can lay a pinch on the
+  ice behind it. Undo takes that back.
+- Holding C calls the cow night after night, and only the last of them can be taken back.
+- Spreading two fingers on the ice in the evening lays salt, and doesn't zoom.
+- The full list of riddles opens within a second on an ordinary computer. A slow phone may take two.
 
 ## The rules, and what's proved
 
 The proofs cover the rules as far as the calls that the page makes on its `World`, and don't rule out
 a panic. These things are only tested, for every rule below:
 
-- **The page itself:** the controls, where a tap lays its pinch, what the panel and the picture show,
-  saving, and two tabs at once. Saving also has the limits above.
+- **The page itself:** the controls, a late press of Skip, that a pinch lands on the cell that's drawn
+  under the pointer, what the panel, the picture and the cards show, saving, and two tabs at once. The
+  pointer is tried at six zooms and scales. Saving also has the limits above.
 - **The figures:** a reach of seven cells, 48 licks a night, the salt in a pinch, 60 points of warmth
   and a part's full size. The proofs take these from the code.
 - **Which cells a part has.** The block's face is a grid. A part has each cell whose middle is within
   half a cell of where it's drawn, unless a part in front has that cell. A part that's wholly hidden
-  keeps all of its cells. The cells go on beyond the grid, into the sky, when it comes to how much of
-  a part is clear. For what holds a part and what its growth melts, only the grid is looked at, so a
-  part that shows nowhere in the grid counts as wholly hidden.
+  keeps all of its cells. For how much of a part is clear, the cells go on beyond the grid, into the
+  sky. For what holds it and what its growth melts, only the grid is looked at, so there a part that
+  shows only in the sky counts as wholly hidden.
 - **That a new block is all joined to the glacier,** and so holds its sleeper.
 
 **The cow always licks the saltiest surface her tongue can reach.** Her reach is seven cells from
@@ -105,11 +114,13 @@ with a part half clear but asleep opens so, and the part wakes at the next dawn.
 
 - Proved: a part that has grown was uncovered on an earlier day.
 - Proved: a part becomes uncovered just when it's half clear, either at dawn or after the morning's
-  growth. It then stays so, even if it's pushed under more ice. In a new block, every cell of the
-  sleeper is under ice.
+  growth. It then stays so, even if it's pushed under more ice. In a new block, every cell that
+  the sleeper has in the grid is under ice.
 - Proved: each morning, the parts that were uncovered by dawn get equal shares of the warmth, rounded
   down. A part stops at its full size, but still takes its share. No other part grows, and nothing
   shrinks.
+- Only tested: how many cells a part has beyond the grid, that a new sleeper has none there, and the
+  panel's exact figure.
 
 **A creature walks free exactly when none of its parts touches ice still joined to the glacier.** Ice
 is joined if a chain of icy cells, side by side, leads to the block's right edge. The ground doesn't
@@ -184,7 +195,7 @@ sleeper of one dig, so two tries at a riddle give two creatures, and names repea
 - Proved: its list of shots has every lick in order, with the sleeper as it was at dusk. It ends with
   the creature leaving just when it's free.
 
-A saved world is refused as it's loaded if it can't be read, or breaks a basic rule, such as a part
+A saved world is refused whole as it's loaded if it can't be read, or breaks a basic rule, such as a part
 that has grown without being uncovered. The page then says so and starts a new world, whose first save
 moves the old text to the storage key `world.unread`. The page can't bring that text back.
 

@@ -103,3 +103,9 @@ These go on from the five above, which are still open.
    try to zoom in. At 390 by 800, spreading two fingers on the ice didn't zoom, and laid five pinches.
 8. **Must the full list of riddles open within a second on a slow phone?** With all 100 listed, it took
    0.4 s here, and 2.1 s with the processor slowed to a quarter. No real phone was tried.
+
+## 2027-01-09, what came of both reviews
+
+The three bugs are fixed, and so are questions 1 and 2. The owner has settled the rest: a record stays
+when its night is taken back (4), a damaged save is refused whole (5), and the list's one second is for
+an ordinary computer (8). Questions 3, 6 and 7 needn't change now, and are in README.md's limits.
