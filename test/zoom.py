@@ -23,11 +23,12 @@ ON_THE_EARS = [(19, 7), (21, 7), (21, 9), (19, 9), (20, 8)]
 
 
 class Tab:
-    def __init__(self, chromium, address):
+    def __init__(self, chromium, address, zoom):
         self.chromium, self.session, self.calls, self.unread = chromium, {}, 0, b""
-        self.target = self.call("Target.createTarget", url=address)["targetId"]
+        self.zoom, self.target = zoom, self.call("Target.createTarget", url="about:blank")["targetId"]
         self.session = self.call("Target.attachToTarget", targetId=self.target, flatten=True)
-        self.wait_until("document.querySelector('#stage') != null")
+        self.call("Page.navigate", url=address)
+        self.wait_until("document.querySelector('#stage[width]') != null")
 
     def send(self, method, **params):
         self.calls += 1
@@ -66,8 +67,7 @@ class Tab:
         self.call("Browser.setWindowBounds", windowId=window, bounds={"width": width, "height": height})
 
         # On a scaled display, the window may come out a pixel or two larger.
-        given = self.call("Browser.getWindowBounds", windowId=window)["bounds"]
-        self.wait_until(f"outerWidth == {given['width']} && outerHeight == {given['height']}")
+        self.wait_until(f"Math.abs(innerWidth * {self.zoom} - {width}) < 5")
         self.wait_for_picture()
 
     # Each reply takes a frame, so these wait for only the last.
@@ -96,7 +96,7 @@ def open_game(address, display_scale, zoom):
             command.append("--no-sandbox")
         with subprocess.Popen(command, stdin=subprocess.PIPE, stdout=subprocess.PIPE, bufsize=0) as chromium:
             try:
-                tab = Tab(chromium, address)
+                tab = Tab(chromium, address, zoom)
                 assert math.isclose(tab.ask("devicePixelRatio"), display_scale * zoom, rel_tol=1e-5)
                 yield tab
             finally:
@@ -154,10 +154,15 @@ def five_clicks_wake_the_ears(address, display_scale, zoom, window, scene_width)
 def every_click_salts_its_cell(address, display_scale, zoom):
     dice = random.Random(f"{display_scale} {zoom}")
 
-    # The picture changes where the page is 960 wide, and 640 if it's upright. Try both sides.
-    windows = [(round(960 * zoom) + step, round(740 * zoom) + 90) for step in [-1, 0, 1]]
-    windows += [(round(640 * zoom) + step, round(900 * zoom) + 90) for step in [-1, 0, 1]]
-    windows += [(round(dice.uniform(600, 1300) * zoom), round(dice.uniform(400, 900) * zoom) + 90) for _ in range(3)]
+    # The picture changes where the page is 960 wide, and 640 if it's upright, so try both sides of
+    # those. Each width is far from the last, so that `resize` can tell when it has come.
+    windows = []
+    for step in [-1, 0, 1]:
+        windows.append((round(960 * zoom) + step, round(740 * zoom) + 90))
+        windows.append((round(640 * zoom) + step, round(900 * zoom) + 90))
+        width = dice.choice([dice.uniform(660, 940), dice.uniform(980, 1300)])
+        windows.append((round(width * zoom), round(dice.uniform(400, 900) * zoom) + 90))
+
     with open_game(address, display_scale, zoom) as tab:
         for window in windows:
             tab.resize(*window)
