@@ -1,8 +1,7 @@
-import json
 import test_tabs { BrowserTab, TestColor, becomes_true, css, wait }
 import ./helpers {
-  color_of, has_raven, lay, on_the_ears, open_game, open_last_evening, open_on, pass_night, salt,
-  saved_world, text_of,
+  color_of, has_raven, lay, on_the_ears, open_game, open_last_evening, open_on, open_on_text,
+  pass_night, salt, saved_world, store_world, text_of,
 }
 import ./rules/book { riddle_at }
 import ./rules/helpers as rule_helpers { at, play, saved_before_taking_back, world_with_raven }
@@ -173,7 +172,7 @@ test "a tab that hasn't heard that the offer has ended takes nothing back" {
   tab = open_on(world)
   if each(true, false) { world.take_back_night() } else { world.turn_to_young(0, 7) }
   world.sprinkle(at(52, 20))
-  tab.store(:local, "world", json.encode(world), is_heard: false)
+  store_world(tab, world, is_heard: false)
   tab.click(take_back)
   expect saved_world(tab) == world and tab.is_disabled(take_back)
 }
@@ -182,9 +181,7 @@ test "a world that was saved before this opens with no night to take back, until
   set_time_limit(120s)
   var world = third_evening()
   world.sprinkle(at(45, 20))
-  tab = open_game()
-  tab.store(:local, "world", saved_before_taking_back(world))
-  tab.reload()
+  tab = open_on_text(saved_before_taking_back(world))
   expect text_of(tab, "#hour, #salt-left") == "Evening 3 | 15 pinches"
   expect tab.is_visible("Pasture (1)") and tab.is_disabled(take_back)
   pass_night(tab)

@@ -1,7 +1,8 @@
-import json
 import test_tabs { becomes_true, css, wait }
-import ./helpers { on_the_ears, open_game, open_last_evening, salt, text_of }
-import ./rules/helpers as rule_helpers { at, saw_line }
+import ./helpers {
+  on_the_ears, open_game, open_last_evening, salt, saved_world, store_world, text_of,
+}
+import ./rules/helpers as rule_helpers { at, saw_line, text_with }
 
 with test_tabs
 
@@ -32,8 +33,7 @@ test "two tabs share one evening's salt, and one stops its replay when the other
 test "a save in which a frozen part has grown is refused, and the world starts afresh" {
   tab = open_game()
   salt(tab, [(45, 10)])
-  text = tab.stored(:local, "world") else panic("nothing was saved")
-  tab.store(:local, "world", text.replace(`"build":{"sizes":[100`, `"build":{"sizes":[200`))
+  tab.store(:local, "world", text_with(saved_world(tab), "dig.sleeper.build.sizes.0", 200))
   tab.reload()
   expect text_of(tab, "#salt-left, #part-ears .size") == "16 pinches | 100%"
 }
@@ -62,7 +62,7 @@ test "a night plays to its end in a tab that hadn't yet heard of another tab's e
   var newer = World()
   _ = newer.pass_night()
   newer.sprinkle(at(9, 7))
-  tab.store(:local, "world", json.encode(newer), is_heard: false)
+  store_world(tab, newer, is_heard: false)
   tab.click("Call the cow")
   at_first = text_of(tab, "#hour")
   wait(5s)
@@ -82,7 +82,7 @@ test "whatever a tab has missed, its next move leaves it showing the saved world
   }
 
   tab = open_game()
-  tab.store(:local, "world", json.encode(newer), is_heard: false)
+  store_world(tab, newer, is_heard: false)
   tab.focus(css("#stage"))
   tab.press(each("space", "u", "c"))
   expect becomes_true(10s, () => not tab.is_visible("Skip"))

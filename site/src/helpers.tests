@@ -1,7 +1,7 @@
 import json
 import test_tabs { BrowserTab, TestColor, css, open_blank_tab, wait }
 import ./rules/grid { Cell, column_of, row_of }
-import ./rules/helpers { at, saw_line }
+import ./rules/helpers { at, saw_line, with_field }
 import ./rules/ice { Ice }
 import ./rules/world { World }
 
@@ -62,31 +62,32 @@ pub fn open_last_evening() -> BrowserTab {
   for _ in 0..4 { _ = world.pass_night() }
   loop {
     for cell in saw_line(world.dig.ice) { world.sprinkle(cell) }
-    evening = json.encode(world)
+    evening = copy world
     _ = world.pass_night()
-    if world.dig.is_free() {
-      tab = open_game()
-      tab.store(:local, "world", evening)
-      return tab
-    }
+    if world.dig.is_free() { return open_on(evening) }
   }
 }
 
 // Opens the page on the first sleeper, in other ice.
-pub fn open_with_ice(ice: Ice) -> BrowserTab {
-  (tab, world) = (open_game(), World())
-  tab.store(
-    :local,
-    "world",
-    json.encode(world).replace(json.encode(world.dig.ice), json.encode(ice)),
-  )
-  tab
-}
+pub fn open_with_ice(ice: Ice) -> BrowserTab { open_on(with_field(World(), "dig.ice", ice)) }
 
 pub fn open_on(world: World) -> BrowserTab {
   tab = open_game()
-  tab.store(:local, "world", json.encode(world))
+  store_world(tab, world)
   tab
+}
+
+// Loads the page on a save that today's page didn't write.
+pub fn open_on_text(text: Str) -> BrowserTab {
+  tab = open_game()
+  tab.store(:local, "world", text)
+  tab.reload()
+  tab
+}
+
+// Saves a world as another tab would.
+pub fn store_world(tab: BrowserTab, world: World, is_heard: Bool = true) {
+  tab.store(:local, "world", json.encode(world), is_heard: is_heard)
 }
 
 pub fn saved_world(tab: BrowserTab) -> World {

@@ -1,11 +1,11 @@
-import json
 import test_tabs { BoundingBox, BrowserTab, becomes_true, css, wait }
 import ./helpers {
-  coat, color_of, open_game, open_last_evening, open_on, pass_night, salt, saved_world, text_of,
+  coat, color_of, open_game, open_last_evening, open_on, pass_night, salt, saved_world, store_world,
+  text_of,
 }
 import ./rules/book { riddle_at }
 import ./rules/build { Build }
-import ./rules/helpers as rule_helpers { ninth_evening, play, world_with_raven }
+import ./rules/helpers as rule_helpers { ninth_evening, play, with_field, world_with_raven }
 import ./rules/world { Creature, Kin, World }
 
 with test_tabs
@@ -62,8 +62,7 @@ test "an empty pasture says how to fill it" {
 test "in a herd of two, each button thaws the young of the creature that it names" {
   tab = open_last_evening()
   elder = Creature { kin: Kin { name: "Elder", hue: 0 }, build: Build(_ => 150) }
-  text = tab.stored(:local, "world") else panic("nothing was saved")
-  tab.store(:local, "world", text.replace(`"herd":[]`, `"herd":[` + json.encode(elder) + "]"))
+  store_world(tab, with_field(saved_world(tab), "herd", [elder]))
   pass_night(tab)
   tab.click("Thaw Audla’s young")
   expect text_of(tab, "#part-ears .size") == "300%"
@@ -94,10 +93,10 @@ test "a tab that hasn't heard of the next dig doesn't thaw another over it" {
   set_time_limit(120s)
   tab = open_last_evening()
   pass_night(tab)
-  var world = json.decode<World>(tab.stored(:local, "world") else panic("nothing was saved"))
+  var world = saved_world(tab)
   world.turn_to_young(0, 7)
   _ = world.pass_night()
-  tab.store(:local, "world", json.encode(world), is_heard: false)
+  store_world(tab, world, is_heard: false)
   tab.click(each("Thaw a stranger", "Thaw Audla’s young"))
   expect text_of(tab, "#hour, #sleeper small") == "Evening 2 | Young of Audla, generation 2"
 }

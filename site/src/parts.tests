@@ -1,10 +1,13 @@
 import json
 import test_tabs { css, wait }
-import ./helpers { on_the_ears, open_game, open_on, open_with_ice, pass_night, salt, text_of }
+import ./helpers {
+  on_the_ears, open_game, open_on, open_on_text, open_with_ice, pass_night, salt, text_of,
+}
 import ./rules/footprint { Footprint }
 import ./rules/grid { column_of, row_of }
-import ./rules/helpers as rule_helpers { ears_in_the_sky }
+import ./rules/helpers as rule_helpers { ears_in_the_sky, text_with }
 import ./rules/ice { Ice }
+import ./rules/sleeper { Sleeper }
 import ./rules/world { World }
 
 with test_tabs
@@ -79,9 +82,7 @@ test "ears that were saved asleep in the sky open asleep, and grow after the nex
   asleep = `{"born":{"sizes":[90,110,90,110,110,90,100,90,100]},`
     + `"build":{"sizes":[90,170,90,260,310,90,100,90,100]},`
     + `"day":8,"days_uncovered":[null,5,null,2,1,null,null,null,null]}`
-  tab = open_game()
-  tab.store(:local, "world", json.encode(world).replace(json.encode(world.dig.sleeper), asleep))
-  tab.reload()
+  tab = open_on_text(text_with(world, "dig.sleeper", json.decode<Sleeper>(asleep)))
   expect text_of(tab, "#hour, #part-ears:not(.warm) .size") == "Evening 8 | 90%"
   pass_night(tab)
   expect text_of(tab, "#hour, #part-ears .size") == "Evening 9 | 105%"

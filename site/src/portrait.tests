@@ -1,9 +1,8 @@
-import json
 import random
 import test_tabs { BrowserTab, TestColor, css }
-import ./helpers { open_game, open_on, text_of }
+import ./helpers { open_game, open_on, store_world, text_of }
 import ./rules/build { Build, Part }
-import ./rules/helpers as rule_helpers { solve, world_with_raven }
+import ./rules/helpers as rule_helpers { solve, with_field, world_with_raven }
 import ./rules/world { Creature, Kin, World }
 
 with test_tabs
@@ -29,7 +28,7 @@ test "a pasture that missed one creature going and another coming shows the new 
 
   world.take_back_night()
   solve(edit world, 2)
-  tab.store(:local, "world", json.encode(world))
+  store_world(tab, world)
   other = open_game()
   other.click("Pasture (2)")
   expect text_of(tab, "{last} p") == "Tail 250%, Snout 180%"
@@ -39,7 +38,7 @@ test "a pasture that missed one creature going and another coming shows the new 
 test "however the herd changes under an open gallery, a card looks as it does when opened afresh" {
   set_time_limit(180s)
   (gallery, card) = each(("Pasture (1)", "dialog li"), ("Wishes (1/8)", "#wish-hare"))
-  (tab, no_herd) = (open_game(), json.encode(World()))
+  (tab, new_world) = (open_game(), World())
   var dice = random.new(1), hue = 0, build = Build(part => if part == :ears { 300 } else { 100 })
   var earlier = List<TestColor>()
   for round in 0..4 {
@@ -50,8 +49,8 @@ test "however the herd changes under an open gallery, a card looks as it does wh
       build = Build(part => sizes[Int(part)])
     }
 
-    herd = json.encode([Creature { kin: Kin { name: "Elder", hue }, build }])
-    tab.store(:local, "world", no_herd.replace(`"herd":[]`, `"herd":` + herd))
+    elder = Creature { kin: Kin { name: "Elder", hue }, build }
+    store_world(tab, with_field(new_world, "herd", [elder]))
     if round == 0 { tab.click(gallery) }
     left_open = picture_on(tab, card)
     tab.press("escape")

@@ -1,8 +1,7 @@
-import json
 import test_tabs { css }
 import ./helpers {
-  has_raven, on_the_ears, lay, open_game, open_last_evening, open_on, pass_night, salt, saved_world,
-  text_of,
+  has_raven, on_the_ears, lay, open_game, open_last_evening, open_on, open_on_text, pass_night,
+  salt, saved_world, store_world, text_of,
 }
 import ./rules/helpers as rule_helpers {
   at, ninth_evening, play, saved_before_riddles, saw_off, solve, world_at, world_with_raven,
@@ -134,9 +133,7 @@ test "a world that was saved before there were riddles opens as it was, and list
   saw_off(edit world)
   world.turn_to_young(1, 7)
   play(edit world, [on_the_ears.map(((column, row)) => at(column, row))])
-  tab = open_game()
-  tab.store(:local, "world", saved_before_riddles(world))
-  tab.reload()
+  tab = open_on_text(saved_before_riddles(world))
   expect text_of(tab, "#hour, #sleeper h2, #part-ears .size") == "Evening 2 | Hulka | 160%"
   expect tab.is_visible("Pasture (2)") and tab.count(css("#unreadable, #standing")) == 0
   tab.click("Riddles")
@@ -150,7 +147,7 @@ test "a tab that hasn't heard of a record doesn't lose it, whatever its next mov
   world.turn_to_riddle(1)
   tab = open_on(world)
   solve(edit world, 1)
-  tab.store(:local, "world", json.encode(world), is_heard: false)
+  store_world(tab, world, is_heard: false)
   if each(true, false) {
     tab.click("Call the cow")
   } else {

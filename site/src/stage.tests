@@ -1,10 +1,9 @@
 // The cells that hold a sleeper have to be the cells where the player sees it.
-import json
 import test_tabs { BrowserTab, TestColor, css, wait }
-import ./helpers { open_game, x_of, y_of }
+import ./helpers { open_on, x_of, y_of }
 import ./rules/footprint { Footprint }
 import ./rules/grid { cell_count, cells_where, columns, neighbors, rows }
-import ./rules/helpers as rule_helpers { Oddity }
+import ./rules/helpers as rule_helpers { Oddity, with_field }
 import ./rules/ice { Ice }
 import ./rules/point { heading }
 import ./rules/world { World }
@@ -15,13 +14,8 @@ const far_corner = cell_count - 1
 
 // Lays the sleeper in a thin, even sheet of ice, with the tongue's pink ring out of the way.
 fn open_with(oddity: Oddity) -> BrowserTab {
-  (tab, world) = (open_game(), World())
-  text = json.encode(world)
-    .replace(json.encode(world.dig.ice), json.encode(Ice(_ => 1)))
-    .replace(json.encode(world.dig.sleeper), json.encode(oddity.sleeper()))
-    .replace(`"tongue":` + "{world.dig.tongue}", `"tongue":` + "{far_corner}")
-  tab.store(:local, "world", text)
-  tab
+  in_a_sheet = with_field(with_field(World(), "dig.ice", Ice(_ => 1)), "dig.tongue", far_corner)
+  open_on(with_field(in_a_sheet, "dig.sleeper", oddity.sleeper()))
 }
 
 // The sheet has a white rim, and the ring is in its far corner.

@@ -1,6 +1,5 @@
-import json
 import test_tabs { BrowserTab, becomes_true, css, wait }
-import ./helpers { open_on, pass_night, salt, saved_world, text_of }
+import ./helpers { open_on, pass_night, salt, saved_world, store_world, text_of }
 import ./rules/helpers as rule_helpers {
   Ending, in_nine_nights, ninth_evening, play, saw_off, solve, world_with_raven,
 }
@@ -39,7 +38,7 @@ test "the nights run out with the last call, and the creature that's sawn off la
 
   var world = saved_world(tab)
   saw_off(edit world)
-  tab.store(:local, "world", json.encode(world))
+  store_world(tab, world)
   tab.click("Thaw Brimri’s young")
   expect tab.is_visible("Pasture (2)")
     and tab.count(css("#standing, #outcome, .range, .wanted")) == 0

@@ -1,4 +1,4 @@
-import json
+import json { Json }
 import ./book { RiddleNumber, riddle_at }
 import ./build { Build, Part, Percent }
 import ./dig { Dig }
@@ -9,6 +9,24 @@ import ./sleeper { Sleeper, full_size }
 import ./world { Creature, Kin, World }
 
 pub fn at(column: Int, row: Int) -> Cell { cell_at(column, row) else panic("off the grid") }
+
+pub data NoSuchField {}
+
+// The text that `whole` is saved as, with `value` in place of the field at `path`, as in "dig.ice".
+pub fn text_with<T: Json, V: Json>(whole: T, path: Str, value: V) -> Text {
+  var tree = json.parse(json.encode(whole)).tree()
+  new = json.parse(json.encode(value)).tree()
+  _ = tree.edit_at(path.split('.').list(), (edit field) => field = new) else fail NoSuchField {}
+  tree.json()
+}
+
+// Sets up a state that play would be slow to reach, or never would. Its type's rules still apply.
+pub fn with_field<T: Json + Owned, V: Json>(whole: T, path: Str, value: V) -> T {
+  json.decode<T>(text_with(whole, path, value))
+}
+
+expect text_with(Kin { name: "Any", hue: 0 }, "hue", 7) == json.encode(Kin { name: "Any", hue: 7 })
+expect text_with(Kin { name: "Any", hue: 0 }, each("coat", "hue.coat"), 7) fails NoSuchField {}
 
 // Sixteen pinches, spread evenly over what's left of one column of ice.
 pub fn saw_line(ice: Ice) -> List<Cell> {
@@ -31,11 +49,8 @@ pub fn world_with_raven() -> World {
 }
 
 // The first sleeper is long gone, and `records` has the nights for each riddle that's solved.
-pub fn world_with_records(records: [(Int, Int)]) -> World {
-  written = records.map(((number, nights)) => "[{number},{nights}]").join(",")
-  json.decode<World>(
-    json.encode(world_with_raven()).replace(`"records":[]`, `"records":[` + written + "]")
-  )
+pub fn world_with_records(records: List<(Int, Int)>) -> World {
+  with_field(world_with_raven(), "riddling.records", records)
 }
 
 // The text that the page wrote before it had riddles.
@@ -79,14 +94,10 @@ pub fn ninth_evening(neck: Percent, ending: Ending) -> World {
     else => born.size_of(part)
   })
 
-  sleeper = json.encode(grown_toward(born, build)).replace(`"day":2`, `"day":9`)
+  sleeper = with_field(grown_toward(born, build), "day", 9)
   row = if ending == :grown_free { 10 } else { 18 }
   bar = Ice(cell => if row_of(cell) == row and column_of(cell) >= 40 { 1 } else { 0 })
-  json.decode<World>(
-    json.encode(world)
-      .replace(json.encode(world.dig.sleeper), sleeper)
-      .replace(json.encode(world.dig.ice), json.encode(bar))
-  )
+  with_field(with_field(world, "dig.sleeper", sleeper), "dig.ice", bar)
 }
 
 // Lays each evening's pinches, and calls the cow after each.
