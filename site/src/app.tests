@@ -1,14 +1,13 @@
 import test_tabs { TestColor, css, wait }
 import ./helpers {
-  coat, color_of, on_the_ears, open_game, open_with_ice, pass_night, point_to, salt, text_of, x_of,
-  y_of,
+  click_at, coat, color_of, open_game, open_with_ice, pass_night, pink, point_to, salt, text_of,
+  white, x_of, y_of,
 }
 import ./rules/grid { column_of, row_of }
+import ./rules/helpers as rule_helpers { at, on_the_ears }
 import ./rules/ice { Ice }
 
 with test_tabs
-
-const white = TestColor { r: 255, g: 255, b: 255, a: 255 }
 
 test "the first screen shows a warm-colored sleeper in blue ice" {
   tab = open_game()
@@ -19,7 +18,7 @@ test "the first screen shows a warm-colored sleeper in blue ice" {
 test "a pinch lands under the pointer, and Undo takes it back" {
   tab = open_game()
   expect tab.is_disabled("Undo")
-  salt(tab, [(45, 20), (45, 30)])
+  salt(tab, [at(45, 20), at(45, 30)])
   expect text_of(tab, "#salt-left") == "14 pinches"
   tab.click("Undo")
   expect text_of(tab, "#salt-left") == "15 pinches"
@@ -46,11 +45,12 @@ test "a touch that's interrupted pours no more" {
 
 test "no salt is spent on the sky, on the cow or during the night" {
   tab = open_game()
-  salt(tab, [(0, 0), (-10, -5)])
+  click_at(tab, 0, 0)
+  click_at(tab, -10, -5)
   expect text_of(tab, "#salt-left") == "16 pinches"
   tab.click("Call the cow")
   expect tab.is_disabled("Call the cow")
-  salt(tab, [(45, 20)])
+  salt(tab, [at(45, 20)])
   wait(2s)
   expect text_of(tab, "#salt-left") == "16 pinches"
 }
@@ -58,7 +58,7 @@ test "no salt is spent on the sky, on the cow or during the night" {
 test "her tongue goes to the salt, and licks the ice there away" {
   set_time_limit(120s)
   tab = open_game()
-  salt(tab, List.filled(8, (25, 21)))
+  salt(tab, List.filled(8, at(25, 21)))
   tab.click("Call the cow")
   wait(1800ms)
   tongue = color_of(tab, 25, 21)
@@ -112,11 +112,10 @@ test "on a phone, the ice and the button fit the screen, and a finger salts wher
 
 test "the pink mark is where her tongue last licked" {
   tab = open_game()
-  pink = TestColor { r: 240, g: 96, b: 138, a: 255 }
   expect color_of(tab, 9, 7) == pink
 
   // This is so low that its brine drips off, and doesn't lead her any further.
-  salt(tab, [(45, 36)])
+  salt(tab, [at(45, 36)])
   pass_night(tab)
   expect color_of(tab, 45, 36) == pink and color_of(tab, 9, 7) != pink
 }

@@ -1,27 +1,27 @@
-import test_tabs { BrowserTab, TestColor, becomes_true, css, wait }
+import test_tabs { BrowserTab, becomes_true, css, wait }
 import ./helpers {
-  color_of, has_raven, lay, on_the_ears, open_game, open_last_evening, open_on, open_on_text,
-  pass_night, salt, saved_world, store_world, text_of,
+  color_of, has_raven, open_game, open_last_evening, open_on, open_on_text, pass_night, pink, salt,
+  saved_world, store_world, text_of, watch_first_riddle, white,
 }
 import ./rules/book { riddle_at }
-import ./rules/helpers as rule_helpers { at, play, saved_before_taking_back, world_with_raven }
+import ./rules/helpers as rule_helpers {
+  at, on_the_ears, play, saved_before_taking_back, world_with_raven,
+}
 import ./rules/world { World }
 
 with test_tabs
 
 const take_back = "Take back the night"
-const white = TestColor { r: 255, g: 255, b: 255, a: 255 }
-const pink = TestColor { r: 240, g: 96, b: 138, a: 255 }
 
 fn evening_in(tab: BrowserTab) -> Text {
   text_of(tab, "#hour, #salt-left, #part-ears :is(.size, small)")
 }
 
 // A young was given five pinches on its second evening, and is now on its third.
-fn third_evening() -> World {
+fn evening_after_salting() -> World {
   var world = world_with_raven()
   world.turn_to_young(0, 7)
-  play(edit world, [[], on_the_ears.map(((column, row)) => at(column, row))])
+  play(edit world, [[], on_the_ears])
   world
 }
 
@@ -58,7 +58,7 @@ test "only the latest night is taken back, and the pinches laid since are droppe
   for _ in 0..3 { pass_night(tab) }
   tab.press("u")
   expect evening_in(tab) == "Evening 4 | 16 pinches | 280% | +20 next" and tab.is_disabled("Undo")
-  salt(tab, [(45, 10), (45, 20), (45, 30)])
+  salt(tab, [at(45, 10), at(45, 20), at(45, 30)])
   for _ in 0..2 {
     tab.press("b")
     expect evening_in(tab) == "Evening 3 | 16 pinches | 220% | +60 next"
@@ -68,7 +68,7 @@ test "only the latest night is taken back, and the pinches laid since are droppe
 
 test "a night isn't offered until it has been shown, and nor is the one before it" {
   set_time_limit(120s)
-  tab = open_on(third_evening())
+  tab = open_on(evening_after_salting())
   tab.click("Call the cow")
   tab.press("b")
   expect tab.is_disabled(take_back) and saved_world(tab).dig.sleeper.day == 4
@@ -81,7 +81,7 @@ test "taking back the night that lost a try opens it again" {
   tab = open_on(world_with_raven())
   tab.click("Riddles")
   tab.click("Start riddle 1")
-  lay(tab, riddle_at(1).answer[0])
+  salt(tab, riddle_at(1).answer[0])
   for _ in 0..4 { pass_night(tab) }
   shown = "#hour, #standing, #part-ears .size"
   expect text_of(tab, shown) == "Evening 5 | Riddle 1: lost | 310%" and tab.is_visible("Try again")
@@ -145,7 +145,7 @@ test "a wish that an earlier creature had granted stays" {
 
 test "the offer outlasts a reload, and two tabs share it" {
   set_time_limit(120s)
-  tab = open_on(third_evening())
+  tab = open_on(evening_after_salting())
   tab.reload()
   other = open_game()
   expect not tab.is_disabled(take_back) and not other.is_disabled(take_back)
@@ -179,7 +179,7 @@ test "a tab that hasn't heard that the offer has ended takes nothing back" {
 
 test "a world that was saved before this opens with no night to take back, until the cow is called" {
   set_time_limit(120s)
-  var world = third_evening()
+  var world = evening_after_salting()
   world.sprinkle(at(45, 20))
   tab = open_on_text(saved_before_taking_back(world))
   expect text_of(tab, "#hour, #salt-left") == "Evening 3 | 15 pinches"
@@ -192,18 +192,17 @@ test "a world that was saved before this opens with no night to take back, until
 
 test "B does nothing while the raven is watched, and the offer is there afterward" {
   set_time_limit(120s)
-  tab = open_on(third_evening())
-  tab.click("Riddles")
-  tab.click("Watch the raven: riddle 1")
+  tab = open_on(evening_after_salting())
+  watch_first_riddle(tab)
   for key in ["b", "c", "s", "b"] { tab.press(key) }
   expect text_of(tab, "#hour") == "Evening 2" and not tab.is_visible(take_back)
   tab.press("escape")
-  expect saved_world(tab) == third_evening() and not tab.is_disabled(take_back)
+  expect saved_world(tab) == evening_after_salting() and not tab.is_disabled(take_back)
 }
 
 test "on a phone, the button is on the first screen and takes a tap" {
   set_time_limit(120s)
-  (world, hour) = each((third_evening(), "Evening 2"), (world_with_raven(), "Evening 3"))
+  (world, hour) = each((evening_after_salting(), "Evening 2"), (world_with_raven(), "Evening 3"))
   tab = open_on(world)
   tab.resize(380, 720)
   button = tab.bounding_box(take_back)

@@ -1,8 +1,6 @@
 import test_tabs { becomes_true, css, wait }
-import ./helpers {
-  on_the_ears, open_game, open_last_evening, salt, saved_world, store_world, text_of,
-}
-import ./rules/helpers as rule_helpers { at, saw_line, text_with }
+import ./helpers { open_game, open_last_evening, salt, saved_world, store_world, text_of }
+import ./rules/helpers as rule_helpers { at, on_the_ears, saw_off, text_with }
 
 with test_tabs
 
@@ -19,20 +17,20 @@ test "salt outlasts a reload, and a reload in the night neither loses it nor rep
 test "two tabs share one evening's salt, and one stops its replay when the other moves on" {
   set_time_limit(120s)
   (first, second) = (open_game(), open_game())
-  salt(first, [(45, 10)])
-  salt(second, [(45, 20)])
+  salt(first, [at(45, 10)])
+  salt(second, [at(45, 20)])
   expect text_of(first, "#salt-left") == "14 pinches"
 
   first.click("Call the cow")
   expect text_of(first, "#hour") == "Night 1" and text_of(second, "#hour") == "Evening 2"
-  salt(second, [(45, 30)])
+  salt(second, [at(45, 30)])
   wait(1s)
   expect text_of(first, "#hour, #salt-left") == "Evening 2 | 15 pinches"
 }
 
 test "a save in which a frozen part has grown is refused, and the world starts afresh" {
   tab = open_game()
-  salt(tab, [(45, 10)])
+  salt(tab, [at(45, 10)])
   tab.store(:local, "world", text_with(saved_world(tab), "dig.sleeper.build.sizes.0", 200))
   tab.reload()
   expect text_of(tab, "#salt-left, #part-ears .size") == "16 pinches | 100%"
@@ -41,13 +39,13 @@ test "a save in which a frozen part has grown is refused, and the world starts a
 test "the player is told when the saved world can't be read, and its text is kept" {
   set_time_limit(120s)
   tab = open_game()
-  salt(tab, [(45, 10)])
+  salt(tab, [at(45, 10)])
   expect tab.count(css("#unreadable")) == 0
   text = tab.stored(:local, "world") else panic("nothing was saved")
   tab.store(:local, "world", text[..text.size / 2])
   tab.reload()
   expect tab.is_visible(css("#unreadable"))
-  salt(tab, [(45, 10)])
+  salt(tab, [at(45, 10)])
   expect tab.stored(:local, "world.unread") == text[..text.size / 2]
 }
 
@@ -75,10 +73,7 @@ test "whatever a tab has missed, its next move leaves it showing the saved world
   match each("salt", "stranger", "freed") {
     "salt" => newer.sprinkle(at(45, 10))
     "stranger" => newer.turn_to_stranger(3)
-    else => while not newer.dig.is_free() {
-      for cell in saw_line(newer.dig.ice) { newer.sprinkle(cell) }
-      _ = newer.pass_night()
-    }
+    else => saw_off(edit newer)
   }
 
   tab = open_game()

@@ -1,12 +1,16 @@
 import json
 import test_tabs { BrowserTab, TestColor, css, open_blank_tab, wait }
 import ./rules/grid { Cell, column_of, row_of }
-import ./rules/helpers { at, saw_line, with_field }
+import ./rules/helpers { no_salt, on_the_ears, play, saw_line, with_field }
 import ./rules/ice { Ice }
 import ./rules/world { World }
 
 // The first sleeper's coat is hsl(24 72% 60%).
 pub const coat = TestColor { r: 226, g: 138, b: 80, a: 255 }
+
+// Salt is white, and the mark where her tongue starts is pink.
+pub const white = TestColor { r: 255, g: 255, b: 255, a: 255 }
+pub const pink = TestColor { r: 240, g: 96, b: 138, a: 255 }
 
 // At this size, the canvas has one pixel for each unit of the scene.
 pub fn open_game() -> BrowserTab {
@@ -25,12 +29,15 @@ pub fn point_to(tab: BrowserTab, column: Int, row: Int) {
   tab.point_at(css("#stage"), x_of(column), y_of(row))
 }
 
-pub fn salt(tab: BrowserTab, cells: [(Int, Int)]) {
-  for (column, row) in cells {
-    point_to(tab, column, row)
-    tab.pointer_down()
-    tab.pointer_up()
-  }
+// The place may be beyond the grid.
+pub fn click_at(tab: BrowserTab, column: Int, row: Int) {
+  point_to(tab, column, row)
+  tab.pointer_down()
+  tab.pointer_up()
+}
+
+pub fn salt(tab: BrowserTab, pinches: [Cell]) {
+  for cell in pinches { click_at(tab, column_of(cell), row_of(cell)) }
 }
 
 pub fn pass_night(tab: BrowserTab) {
@@ -51,15 +58,11 @@ pub fn has_raven(tab: BrowserTab) -> Bool {
 
 pub fn text_of(tab: BrowserTab, selector: Str) -> Text { tab.texts(css(selector)).join(" | ") }
 
-// These uncover the first sleeper's ears, and nothing else.
-pub const on_the_ears = [(19, 7), (21, 7), (21, 9), (19, 9), (20, 8)]
-
 // Opens the page on the evening before the first sleeper comes free, with the salt already laid.
 // Its ears are at 300%, and the rest of it is ordinary.
 pub fn open_last_evening() -> BrowserTab {
   var world = World()
-  for (column, row) in on_the_ears { world.sprinkle(at(column, row)) }
-  for _ in 0..4 { _ = world.pass_night() }
+  play(edit world, [on_the_ears] + no_salt(3))
   loop {
     for cell in saw_line(world.dig.ice) { world.sprinkle(cell) }
     evening = copy world
@@ -94,6 +97,7 @@ pub fn saved_world(tab: BrowserTab) -> World {
   json.decode<World>(tab.stored(:local, "world") else panic("nothing was saved"))
 }
 
-pub fn lay(tab: BrowserTab, pinches: [Cell]) {
-  salt(tab, pinches.map(cell => (column_of(cell), row_of(cell))))
+pub fn watch_first_riddle(tab: BrowserTab) {
+  tab.click("Riddles")
+  tab.click("Watch the raven: riddle 1")
 }

@@ -1,12 +1,11 @@
 import test_tabs { BoundingBox, BrowserTab, becomes_true, css, wait }
 import ./helpers {
   coat, color_of, open_game, open_last_evening, open_on, pass_night, salt, saved_world, store_world,
-  text_of,
+  text_of, watch_first_riddle,
 }
-import ./rules/book { riddle_at }
 import ./rules/build { Build }
-import ./rules/helpers as rule_helpers { ninth_evening, play, with_field, world_with_raven }
-import ./rules/world { Creature, Kin, World }
+import ./rules/helpers as rule_helpers { at, fifth_evening, ninth_evening, with_field }
+import ./rules/world { Creature, Kin }
 
 with test_tabs
 
@@ -42,7 +41,7 @@ test "a dig that has begun is only given up after a question" {
   tab = open_last_evening()
   pass_night(tab)
   tab.click("Thaw a stranger")
-  salt(tab, [(45, 20)])
+  salt(tab, [at(45, 20)])
   tab.click("Pasture (1)")
   tab.click("Thaw its young: Audla")
   tab.click("Cancel")
@@ -109,15 +108,6 @@ test "a creature that's already free isn't said to be left in the ice" {
   expect not tab.is_visible("Leave Audla in the ice?")
   expect text_of(tab, "#hour, #sleeper h2") == "Evening 1 | Brimri"
     and tab.is_visible("Pasture (1)")
-}
-
-// The raven's pinches are laid for the night that solves riddle 1.
-fn fifth_evening() -> World {
-  var world = world_with_raven()
-  world.turn_to_riddle(1)
-  play(edit world, riddle_at(1).answer[..4])
-  for cell in riddle_at(1).answer[4] { world.sprinkle(cell) }
-  world
 }
 
 // Clicks or taps whatever is at this place in the window.
@@ -221,8 +211,7 @@ test "nor do Enter and Space, however the player came to the end of that night" 
     "skip" => tab.press_in("Skip", "space")
     "reload" => tab.reload()
     else => {
-      tab.click("Riddles")
-      tab.click("Watch the raven: riddle 1")
+      watch_first_riddle(tab)
       for _ in 0..11 { tab.press("enter") }
     }
   }

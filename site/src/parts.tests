@@ -1,11 +1,9 @@
 import json
 import test_tabs { css, wait }
-import ./helpers {
-  on_the_ears, open_game, open_on, open_on_text, open_with_ice, pass_night, salt, text_of,
-}
+import ./helpers { open_game, open_on, open_on_text, open_with_ice, pass_night, salt, text_of }
 import ./rules/footprint { Footprint }
 import ./rules/grid { column_of, row_of }
-import ./rules/helpers as rule_helpers { ears_in_the_sky, text_with }
+import ./rules/helpers as rule_helpers { at, ears_in_the_sky, on_the_ears, text_with }
 import ./rules/ice { Ice }
 import ./rules/sleeper { Sleeper }
 import ./rules/world { World }
@@ -21,7 +19,7 @@ test "the list follows the ears from frozen to full grown, and the tail that sha
   expect text_of(tab, "#part-ears :is(.size, small)") == "160% | +60 next"
   expect tab.attribute(css("#part-ears .fill"), "style") == "width: 32%;"
 
-  salt(tab, [(35, 17), (35, 17), (34, 18), (34, 18), (33, 19)])
+  salt(tab, [at(35, 17), at(35, 17), at(34, 18), at(34, 18), at(33, 19)])
   pass_night(tab)
   expect text_of(tab, ".size") == "190% | 100% | 100% | 100% | 100% | 100% | 100% | 100% | 130%"
   expect text_of(tab, ".warm small") == "+30 next | +30 next"

@@ -1,11 +1,11 @@
 import test_tabs { css }
 import ./helpers {
-  has_raven, on_the_ears, lay, open_game, open_last_evening, open_on, open_on_text, pass_night,
-  salt, saved_world, store_world, text_of,
+  has_raven, open_game, open_last_evening, open_on, open_on_text, pass_night, salt, saved_world,
+  store_world, text_of,
 }
 import ./rules/helpers as rule_helpers {
-  at, ninth_evening, play, saved_before_riddles, saw_off, solve, world_at, world_with_raven,
-  world_with_records,
+  at, ninth_evening, on_the_ears, play, saved_before_riddles, saw_off, solve, world_at,
+  world_with_raven, world_with_records,
 }
 
 with test_tabs
@@ -31,12 +31,12 @@ test "solving riddle 2 lists a fourth, and the try and its record outlast a relo
   tab.click("Start riddle 2")
   answer = riddle_at(2).answer
   for pinches in answer[..4] {
-    lay(tab, pinches)
+    salt(tab, pinches)
     pass_night(tab)
   }
 
   tab.reload()
-  lay(tab, answer[4])
+  salt(tab, answer[4])
   other = open_game()
   other.click("Riddles")
   pass_night(tab)
@@ -72,7 +72,7 @@ test "starting a riddle asks before it replaces a dig that has begun" {
   set_time_limit(120s)
   tab = open_on(world_with_raven())
   tab.click("Thaw a stranger")
-  salt(tab, [(45, 20)])
+  salt(tab, [at(45, 20)])
   before = saved_world(tab)
   tab.click("Riddles")
   tab.click("Start riddle 3")
@@ -132,7 +132,7 @@ test "a world that was saved before there were riddles opens as it was, and list
   world.turn_to_young(0, 7)
   saw_off(edit world)
   world.turn_to_young(1, 7)
-  play(edit world, [on_the_ears.map(((column, row)) => at(column, row))])
+  play(edit world, [on_the_ears])
   tab = open_on_text(saved_before_riddles(world))
   expect text_of(tab, "#hour, #sleeper h2, #part-ears .size") == "Evening 2 | Hulka | 160%"
   expect tab.is_visible("Pasture (2)") and tab.count(css("#unreadable, #standing")) == 0

@@ -1,7 +1,7 @@
 import test_tabs { BrowserTab, becomes_true, css, wait }
-import ./helpers { open_on, pass_night, salt, saved_world, store_world, text_of }
+import ./helpers { open_on, pass_night, saved_world, store_world, text_of }
 import ./rules/helpers as rule_helpers {
-  Ending, in_nine_nights, ninth_evening, play, saw_off, solve, world_with_raven,
+  Ending, fifth_evening, in_nine_nights, ninth_evening, play, saw_off, world_with_raven,
 }
 import ./rules/world { World }
 
@@ -102,10 +102,7 @@ test "each way of ending shows just as the replay reaches it" {
 
 test "the list doesn't give away a win, its feather or the next riddle" {
   set_time_limit(120s)
-  var world = world_on_first_riddle()
-  play(edit world, riddle_at(1).answer[..4])
-  for cell in riddle_at(1).answer[4] { world.sprinkle(cell) }
-  tab = open_on(world)
+  tab = open_on(fifth_evening())
   tab.click("Call the cow")
   tab.click("Riddles")
   wait(1s)

@@ -1,34 +1,29 @@
 import random
-import test_tabs { BoundingBox, BrowserTab, TestColor, becomes_true, css, wait }
-import ./helpers { color_of, on_the_ears, open_game, open_on, salt, saved_world, text_of }
+import test_tabs { BoundingBox, BrowserTab, css, wait }
+import ./helpers {
+  color_of, open_game, open_on, salt, saved_world, text_of, watch_first_riddle, white,
+}
 import ./paint/camera { Camera }
 import ./rules/book { riddle_at }
 import ./rules/grid { column_of, row_of }
-import ./rules/helpers as rule_helpers { at, play, world_with_records }
+import ./rules/helpers as rule_helpers { at, on_the_ears, play, world_with_records }
 import ./rules/point { block_height, block_width, xy }
 import ./rules/world { World }
 
 with test_tabs
 
-const white = TestColor { r: 255, g: 255, b: 255, a: 255 }
-
 // A young is on its third evening, with five pinches laid. Riddle 2 is solved.
-fn third_evening() -> World {
+fn dig_under_way() -> World {
   var world = world_with_records([(2, 6)])
   world.turn_to_young(0, 7)
-  play(edit world, [on_the_ears.map(((column, row)) => at(column, row)), []])
+  play(edit world, [on_the_ears, []])
   for row in 10..15 { world.sprinkle(at(45, row)) }
   world
 }
 
-fn watch_first_riddle(tab: BrowserTab) {
-  tab.click("Riddles")
-  tab.click("Watch the raven: riddle 1")
-}
-
 test "the raven's pinches stay until the player steps on, and its answer plays to its end" {
   set_time_limit(120s)
-  tab = open_on(third_evening())
+  tab = open_on(dig_under_way())
   watch_first_riddle(tab)
   expect text_of(tab, "#watching") == "You’re watching the raven. This isn’t your dig."
   expect text_of(tab, "aside button") == "Show the night"
@@ -63,12 +58,12 @@ test "the raven's pinches stay until the player steps on, and its answer plays t
 
 test "however the watching ends, the player's world is just as it was" {
   set_time_limit(120s)
-  tab = open_on(third_evening())
+  tab = open_on(dig_under_way())
   (panel, stored) = (text_of(tab, "aside"), tab.stored(:local, "world"))
   watch_first_riddle(tab)
 
   // None of these is a move in the player's dig.
-  salt(tab, [(45, 20)])
+  salt(tab, [at(45, 20)])
   tab.focus(css("#stage"))
   for key in ["space", "u", "c"] { tab.press(key) }
   expect text_of(tab, "#hour") == "Night 1"
@@ -93,7 +88,7 @@ test "however the watching ends, the player's world is just as it was" {
 
 test "another tab's move doesn't cut the raven's night short, and is there afterward" {
   set_time_limit(120s)
-  (tab, other) = (open_on(third_evening()), open_game())
+  (tab, other) = (open_on(dig_under_way()), open_game())
   watch_first_riddle(tab)
   tab.click("Show the night")
   expect text_of(other, "#hour, #salt-left") == "Evening 3 | 11 pinches"
@@ -117,14 +112,14 @@ test "watching that begins in the player's own night leaves them on the evening 
 
 test "the raven can be watched with nothing but Tab and Enter" {
   set_time_limit(120s)
-  tab = open_on(third_evening())
+  tab = open_on(dig_under_way())
   tab.focus("Riddles")
   for key in ["enter", "tab", "enter"] { tab.press(key) }
   expect tab.is_focused("Show the night")
   for _ in 0..10 { tab.press("enter") }
   expect tab.is_focused("Back to my dig")
   for _ in 0..3 { tab.press("enter") }
-  expect tab.is_visible("Call the cow") and saved_world(tab) == third_evening()
+  expect tab.is_visible("Call the cow") and saved_world(tab) == dig_under_way()
 }
 
 test "on a phone, the ice and the buttons come into view for a riddle, and for the raven's answer" {
@@ -164,7 +159,7 @@ fn is_in_window(box: BoundingBox, width: Int, height: Int) -> Bool {
 test "on a small phone, the banner leaves all of the block in sight, and leads back to the dig" {
   set_time_limit(120s)
   (width, height) = each((568, 320), (667, 320), (667, 375), (320, 568))
-  tab = open_on(third_evening())
+  tab = open_on(dig_under_way())
   tab.resize(width, height)
   watch_first_riddle(tab)
   wait(1s)
@@ -178,7 +173,7 @@ test "on a small phone, the banner leaves all of the block in sight, and leads b
 
 test "at any size, nothing lies over the raven's block, and the way back can be seen" {
   set_time_limit(240s)
-  tab = open_on(third_evening())
+  tab = open_on(dig_under_way())
   tab.set_frame_rate(1)
   watch_first_riddle(tab)
   var dice = random.new(1)

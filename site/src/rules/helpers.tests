@@ -10,6 +10,11 @@ import ./world { Creature, Kin, World }
 
 pub fn at(column: Int, row: Int) -> Cell { cell_at(column, row) else panic("off the grid") }
 
+// These uncover the first sleeper's ears, and nothing else.
+pub const on_the_ears: List<Cell> = [at(19, 7), at(21, 7), at(21, 9), at(19, 9), at(20, 8)]
+
+pub fn no_salt(nights: Size) -> List<List<Cell>> { List.filled(nights, List<Cell>()) }
+
 pub data NoSuchField {}
 
 // The text that `whole` is saved as, with `value` in place of the field at `path`, as in "dig.ice".
@@ -75,6 +80,15 @@ pub fn world_at(number: RiddleNumber) -> World {
   world_with_records(List.filled_by(number - 1, before => (before + 1, 14)))
 }
 
+// The raven's pinches are laid for the night that solves riddle 1.
+pub fn fifth_evening() -> World {
+  var world = world_with_raven()
+  world.turn_to_riddle(1)
+  play(edit world, riddle_at(1).answer[..4])
+  for cell in riddle_at(1).answer[4] { world.sprinkle(cell) }
+  world
+}
+
 // It wants Neck 150–180%, Belly 260–290% and Tail 220–250%, in 9 nights.
 pub const in_nine_nights = 25
 
@@ -111,7 +125,7 @@ pub fn play(edit world: World, evenings: [List<Cell>]) {
 // Starts the riddle and plays the raven's answer, after some nights in which nothing happens.
 pub fn solve(edit world: World, number: RiddleNumber, idle_nights: Size = 0) {
   world.turn_to_riddle(number, given_up: copy world.dig)
-  play(edit world, List.filled(idle_nights, List<Cell>()) + riddle_at(number).answer)
+  play(edit world, no_salt(idle_nights) + riddle_at(number).answer)
 }
 
 // A sleeper on its second day, with all of its parts uncovered, and as near to `build` as it can
@@ -150,16 +164,14 @@ pub fn Oddity.sleeper(self) -> Sleeper {
 pub fn ears_in_the_sky() -> World {
   var world = world_with_raven()
   world.turn_to_riddle(2)
-  first = [(17, 17), (19, 16), (17, 18)]
-  second = [(16, 12), (14, 11), (16, 8), (14, 9), (17, 12), (16, 13), (16, 11), (12, 9), (16, 8)]
   play(edit world, [
-    first.map(((column, row)) => at(column, row)),
-    second.map(((column, row)) => at(column, row)),
-    [],
-    [],
-    [],
-    [],
+    [at(17, 17), at(19, 16), at(17, 18)],
+    [
+      at(16, 12), at(14, 11), at(16, 8), at(14, 9), at(17, 12), at(16, 13), at(16, 11), at(12, 9),
+      at(16, 8),
+    ],
   ])
 
+  play(edit world, no_salt(4))
   world
 }

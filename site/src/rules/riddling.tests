@@ -1,14 +1,11 @@
 import json
-import ./grid { Cell }
 import ./helpers {
-  Ending, at, in_nine_nights, ninth_evening, play, saved_before_riddles, saw_off, solve,
+  Ending, at, in_nine_nights, ninth_evening, no_salt, play, saved_before_riddles, saw_off, solve,
   standing_of, world_at, world_with_raven, world_with_records,
 }
 import ./world { World }
 
 fn verdict_in(world: World) -> Verdict? { world.riddling.attempt?.verdict }
-
-fn no_salt(nights: Size) -> List<List<Cell>> { List.filled(nights, List<Cell>()) }
 
 test "no riddle can be started before the first creature is free, nor one that isn't listed" {
   var world = World()

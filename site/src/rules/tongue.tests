@@ -1,4 +1,3 @@
-import ./grid { cell_count }
 import ./helpers { at }
 
 fn salted_slab(heaps: [(Cell, Grains)]) -> Ice {

@@ -1,6 +1,6 @@
 import ./footprint { Footprint }
 import ./grid { distance_squared }
-import ./helpers { saw_line }
+import ./helpers { saw_off }
 import ./world { Kin, World }
 
 fn herd_of(builds: [Build]) -> List<Creature> {
@@ -43,10 +43,7 @@ fn raise_for(edit world: World, wish: Wish) {
     _ = world.pass_night()
   }
 
-  while not world.dig.is_free() {
-    for cell in saw_line(world.dig.ice) { world.sprinkle(cell) }
-    _ = world.pass_night()
-  }
+  saw_off(edit world)
 }
 
 test "every wish can be granted by play, within two generations" {

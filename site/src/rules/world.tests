@@ -1,8 +1,8 @@
 import json
 import ./build { Percent }
 import ./helpers {
-  Ending, at, in_nine_nights, ninth_evening, play, saved_before_taking_back, saw_line, saw_off,
-  solve, standing_of, world_with_raven,
+  Ending, at, in_nine_nights, ninth_evening, play, saved_before_taking_back, saw_off, solve,
+  standing_of, world_with_raven,
 }
 
 test "a creature joins the herd once, and its young start with its ears" {
@@ -10,11 +10,7 @@ test "a creature joins the herd once, and its young start with its ears" {
   for _ in 0..5 { world.sprinkle(at(19, 8)) }
   for _ in 0..4 { _ = world.pass_night() }
   expect world.herd.is_empty()
-  while not world.dig.is_free() {
-    for cell in saw_line(world.dig.ice) { world.sprinkle(cell) }
-    _ = world.pass_night()
-  }
-
+  saw_off(edit world)
   expect world.pass_night() is none
   long_eared = Build(part => if part == :ears { 300 } else { 100 })
   expect world.herd == [Creature { kin: Kin { name: "Audla", hue: 24 }, build: long_eared }]
