@@ -2,7 +2,8 @@
 """A pinch lands on the cell that's drawn under the pointer, in a browser that's really zoomed.
 
 A page test's window is always a whole number of pixels wide, and a zoomed one often isn't. So this
-drives Chromium itself, over its DevTools pipe.
+drives Chromium itself, over its DevTools pipe. Nor has a page test a middle button, so that's
+tried here too.
 """
 import contextlib
 import functools
@@ -71,9 +72,9 @@ class Tab:
         self.wait_for_picture()
 
     # Each reply takes a frame, so these wait for only the last.
-    def click(self, x, y):
-        self.send("Input.dispatchMouseEvent", type="mousePressed", x=x, y=y, button="left", clickCount=1)
-        self.call("Input.dispatchMouseEvent", type="mouseReleased", x=x, y=y, button="left", clickCount=1)
+    def click(self, x, y, button):
+        self.send("Input.dispatchMouseEvent", type="mousePressed", x=x, y=y, button=button, clickCount=1)
+        self.call("Input.dispatchMouseEvent", type="mouseReleased", x=x, y=y, button=button, clickCount=1)
 
     def type(self, keys):
         for key in keys[:-1]:
@@ -109,11 +110,11 @@ def pixel_of(column, row):
     return f"stage.getContext('2d').getTransform().transformPoint({place})"
 
 
-def click_at(tab, column, row):
+def click_at(tab, column, row, button="left"):
     tab.click(*tab.ask(f"""{{
         const pixel = {pixel_of(column, row)}, box = stage.getBoundingClientRect();
         [box.x + pixel.x * box.width / stage.width, box.y + pixel.y * box.height / stage.height]
-    }}"""))
+    }}"""), button)
 
 
 def is_white(tab, column, row):
@@ -149,6 +150,19 @@ def five_clicks_wake_the_ears(address, display_scale, zoom, window, scene_width)
         tab.type("cs")
         shown = "document.querySelectorAll('#hour, #part-ears .size, #part-wings :is(.size, small)')"
         expect(tab.ask(f"[...{shown}].map(it => it.textContent)"), ["Evening 2", "160%", "100%", "frozen"], where)
+
+
+def only_the_left_button_salts(address):
+    with open_game(address, 1, 1) as tab:
+        tab.resize(1400, 900)
+        tab.type("cs")
+        for column, row in ON_THE_EARS:
+            click_at(tab, column + 0.5, row + 0.5)
+        tab.type("cs")
+        shown = "document.querySelectorAll('#hour, #salt-left')"
+        for button, left in [("middle", "16 pinches"), ("right", "16 pinches"), ("left", "15 pinches")]:
+            click_at(tab, 45.5, 20.5, button)
+            expect(tab.ask(f"[...{shown}].map(it => it.textContent)"), ["Evening 3", left], f"the {button} button")
 
 
 def every_click_salts_its_cell(address, display_scale, zoom):
@@ -193,6 +207,7 @@ def main():
 
     five_clicks_wake_the_ears(address, 1.5, 1.1, (1056, 900), scene_width=639.9999)
     five_clicks_wake_the_ears(address, 1, 2, (1919, 1400), scene_width=639.5)
+    only_the_left_button_salts(address)
     for display_scale, zoom in [(1, 1), (1, 0.9), (1, 2), (1.25, 1.25), (1.5, 1.1), (2, 1.33)]:
         every_click_salts_its_cell(address, display_scale, zoom)
 

@@ -1,27 +1,29 @@
-import test_tabs { BoundingBox, BrowserTab, becomes_true, css, wait }
+import test_tabs { BoundingBox, BrowserTab, TestColor, becomes_true, css, wait }
 import ./helpers {
   coat, color_of, open_game, open_last_evening, open_on, pass_night, salt, saved_world, store_world,
   text_of, watch_first_riddle,
 }
 import ./rules/build { Build }
 import ./rules/helpers as rule_helpers { at, fifth_evening, ninth_evening, with_field }
-import ./rules/world { Creature, Kin }
+import ./rules/world { Creature, Kin, World }
 
 with test_tabs
 
-fn has_coat_in_pasture(tab: BrowserTab) -> Bool {
+fn has_in_pasture(tab: BrowserTab, color: TestColor) -> Bool {
   wait(300ms)
-  List.filled_by(43, at => 25.0 * F64(at)).any(x => tab.color_at(css("#stage"), x, 848.0) == coat)
+  List
+    .filled_by(43, step => 25.0 * F64(step))
+    .any(x => tab.color_at(css("#stage"), x, 848.0) == color)
 }
 
 test "a freed creature leaves the ice for the pasture, once it's seen to come free" {
   set_time_limit(120s)
   tab = open_last_evening()
   tab.click("Call the cow")
-  expect tab.is_visible("Pasture (0)") and not has_coat_in_pasture(tab)
+  expect tab.is_visible("Pasture (0)") and not has_in_pasture(tab, coat)
   expect tab.count(css(".held")) == 8 and tab.count(css("#part-ears .held")) == 0
   tab.click("Skip")
-  expect tab.is_visible("Pasture (1)") and has_coat_in_pasture(tab)
+  expect tab.is_visible("Pasture (1)") and has_in_pasture(tab, coat)
   expect text_of(tab, "#hour") == "Free on day 7" and tab.count(css(".held")) == 0
   expect color_of(tab, 24, 20) != coat
 
@@ -68,6 +70,34 @@ test "in a herd of two, each button thaws the young of the creature that it name
   tab.click("Pasture (2)")
   tab.click("Thaw its young: Elder")
   expect text_of(tab, "#part-ears .size") == "150%"
+}
+
+// The oldest is blue, and the rest have Audla's coat.
+fn world_with_herd(size: Size) -> World {
+  herd = List.filled_by(size, number => Creature {
+    kin: Kin { name: "Any", hue: if number == 0 { 240 } else { 24 } },
+    build: Build.ordinary(),
+  })
+
+  with_field(World(), "herd", herd)
+}
+
+test "of 13 creatures, the newest 12 are on the grass, and five have young in sight" {
+  set_time_limit(180s)
+  blue = TestColor { r: 80, g: 80, b: 226, a: 255 }
+  tab = open_on(world_with_herd(12))
+  expect has_in_pasture(tab, blue)
+  store_world(tab, world_with_herd(13))
+  expect has_in_pasture(tab, coat) and not has_in_pasture(tab, blue)
+
+  // The bubbles are eight rows apart, from the foot of the glacier up.
+  bubbles = List.filled_by(6, place => color_of(tab, 58, 29 - 8 * place))
+  expect bubbles.map(color => color.r > color.b) == [true, true, true, true, true, false]
+
+  tab.click("Pasture (13)")
+  expect tab.count(css("dialog li")) == 13
+  tab.click("Find a stranger in the glacier")
+  expect text_of(tab, "#sleeper h2") == "Audka"
 }
 
 test "a yes to leaving one sleeper doesn't give up the next, which another tab has begun" {

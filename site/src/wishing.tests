@@ -1,5 +1,7 @@
 import test_tabs { css }
-import ./helpers { color_of, open_game, open_last_evening, pass_night, text_of }
+import ./helpers { color_of, open_game, open_last_evening, open_on, pass_night, text_of }
+import ./rules/helpers as rule_helpers { with_field }
+import ./rules/world { Creature, Kin, World }
 
 with test_tabs
 
@@ -37,4 +39,12 @@ test "the hare leaves a moon in the sky, and its young in the glacier" {
   pass_night(tab)
   (moon, young) = (color_of(tab, 45, -16), color_of(tab, 58, 29))
   expect moon.r > 200 and young.r > young.b
+}
+
+test "once all eight wishes are granted, the world is whole, and no gauge has a mark" {
+  herd = Wish.all.map(wish => Creature { kin: Kin { name: "Any", hue: 0 }, build: wish.likeness() })
+  tab = open_on(with_field(World(), "herd", herd))
+  expect text_of(tab, ".news")
+    == "The world is whole. The glacier is still full, so make what you like."
+  expect tab.is_visible("Wishes (8/8)") and tab.count(css(".goal")) == 0
 }

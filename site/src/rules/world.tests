@@ -34,6 +34,17 @@ test "a stranger is close to ordinary, and held fast" {
   expect world.kin.parent is none and not world.dig.is_free()
 }
 
+test "a seed gives a young its hue, and a stranger its hue and proportions" {
+  (seed, hue) = each((3, 7), (40, 44))
+  var world = world_with_raven()
+  world.turn_to_young(0, seed)
+  expect (world.herd[0].kin.hue, world.kin.name, world.kin.hue) == (24, "Brimri", hue)
+  world.turn_to_stranger(3)
+  expect world.kin == Kin { name: "Brimri", hue: 294 }
+  expect Part.all.map(part => world.dig.sleeper.build.size_of(part))
+    == [110, 100, 90, 100, 100, 100, 90, 110, 110]
+}
+
 expect Set.of(List.filled_by(143, number => name_for(number))).size == 143
 
 test "a night that's taken back passes again just as it did, on every evening of a riddle" {
