@@ -5,7 +5,8 @@ import ./helpers {
 }
 import ./rules/build { Build }
 import ./rules/helpers as rule_helpers { at, fifth_evening, ninth_evening, with_field }
-import ./rules/world { Creature, Kin, World }
+import ./rules/kin { Creature, Kin }
+import ./rules/world { World }
 
 with test_tabs
 

@@ -3,7 +3,8 @@ import test_tabs { BrowserTab, TestColor, css }
 import ./helpers { open_game, open_on, store_world, text_of }
 import ./rules/build { Build, Part }
 import ./rules/helpers as rule_helpers { solve, with_field, world_with_raven }
-import ./rules/world { Creature, Kin, World }
+import ./rules/kin { Creature, Kin }
+import ./rules/world { World }
 
 with test_tabs
 

@@ -1,8 +1,8 @@
 // What the page says about each shot, and each creature.
 import ./rules/build { Build, Part }
+import ./rules/kin { Kin }
 import ./rules/riddle { Range }
 import ./rules/sleeper { Sleeper }
-import ./rules/world { Kin }
 import ./shots { Shot }
 
 pub fn hour_of(shot: Shot) -> Text {

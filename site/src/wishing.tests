@@ -1,7 +1,8 @@
 import test_tabs { css }
 import ./helpers { color_of, open_game, open_last_evening, open_on, pass_night, text_of }
 import ./rules/helpers as rule_helpers { with_field }
-import ./rules/world { Creature, Kin, World }
+import ./rules/kin { Creature, Kin }
+import ./rules/world { World }
 
 with test_tabs
 

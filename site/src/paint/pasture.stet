@@ -2,8 +2,8 @@
 import browser
 import ../rules/anatomy { Pose, figure_of, frozen_pose }
 import ../rules/footprint { Bed }
+import ../rules/kin { Creature }
 import ../rules/point { Point, block_height, xy }
-import ../rules/world { Creature }
 import ./camera { Camera }
 import ./creature { draw_creature, draw_fitted }
 import ./pen { Pen, fill_oval, placed, scatter }

@@ -5,9 +5,9 @@ import ../rules/build { Build, Part, largest }
 import ../rules/footprint { Bed, Footprint, bed_for }
 import ../rules/grid { Cell, cells_where }
 import ../rules/hold { last_holds }
+import ../rules/kin { Creature }
 import ../rules/point { Point, heading, middle_of }
 import ../rules/wishes { Wish }
-import ../rules/world { Creature }
 import ../shots { Shot }
 import ./camera { Camera }
 import ./cow { Cow }

@@ -4,9 +4,10 @@ import ./build { Build, Part, Percent }
 import ./dig { Dig }
 import ./grid { Cell, cell_at, cells_where, column_of, row_of }
 import ./ice { Ice }
+import ./kin { Creature, Kin }
 import ./riddling { Riddling }
 import ./sleeper { Sleeper, full_size }
-import ./world { Creature, Kin, World }
+import ./world { World }
 
 pub fn at(column: Int, row: Int) -> Cell { cell_at(column, row) else panic("off the grid") }
 

@@ -1,6 +1,6 @@
 // The animals that the young world is waiting for. The first of each kind brings it a gift.
 import ./build { Build, Part, Percent }
-import ./world { Creature }
+import ./kin { Creature }
 
 pub table Wish | gift: Str             | deed: Str {
   hare         | "the moon"            | "listens so hard that the moon comes out"

@@ -1,7 +1,8 @@
 import ./footprint { Footprint }
 import ./grid { distance_squared }
 import ./helpers { saw_off }
-import ./world { Kin, World }
+import ./kin { Kin }
+import ./world { World }
 
 fn herd_of(builds: [Build]) -> List<Creature> {
   builds.map(build => Creature { kin: Kin { name: "Any", hue: 0 }, build })

@@ -1,25 +1,16 @@
 // The herd in the pasture, the sleeper that's in the ice now, and the raven's riddles.
 import json { Json }
-import random
 import ./book { RiddleNumber, riddle_at }
-import ./build { Build, Part }
+import ./build { Build }
 import ./dig { Dig }
 import ./glacier { has_no_loose_ice }
 import ./grid { Cell }
+import ./kin { Creature, Kin, name_for }
 import ./night { Night }
 import ./overnight
 import ./riddling { Attempt, Riddling, has_judged, judges_alike }
 
-// The two lists' lengths have no common factor, so every pairing is used before any name repeats.
-const name_starts: List<Text> = [
-  "Aud", "Brim", "Hul", "Sno", "Yl", "Fen", "Mos", "Tind", "Orm", "Kel", "Run", "Vid", "Esk",
-]
-
-const name_ends: List<Text> = ["la", "ri", "ka", "mo", "ve", "nir", "sa", "bi", "dun", "ja", "lo"]
-
-// All that's known about a creature before it's born.
-pub data Kin { name: Text, hue: Int, generation: Int = 1, parent: Text? = none }
-pub data Creature { kin: Kin, build: Build }
+part proofs/world
 
 // How things stood as the cow was called, with the pinches still laid.
 data Evening { dig: Dig, attempt: Attempt? }
@@ -72,8 +63,6 @@ pub type World {
   claim every method except [pass_night] { @riddling.has_records_of(old @riddling) }
   claim every method { @riddling.keeps_records_of(old @riddling) }
 
-pub Kin is Json
-pub Creature is Json
 pub World is Json
 
 // Those who walked free before this dig began.
@@ -104,10 +93,6 @@ pub fn World.for_the_raven(number: RiddleNumber) -> World {
   riddling.begin(number)
   kin = Kin { name: "The raven’s", hue: riddle_at(number).hue }
   World { herd: [], kin, dig: riddle_at(number).first_evening(), riddling }
-}
-
-fn name_for(number: Size) -> Text {
-  name_starts[number % name_starts.size] + name_ends[number % name_ends.size]
 }
 
 pub fn World.sprinkle(edit self, cell: Cell) { @dig.sprinkle(cell) }
@@ -177,38 +162,6 @@ pub fn World.take_back_night(edit self) {
   @riddling.go_back_to(evening.attempt)
 }
 
-// These two are only for the proof below, which can't make a call that edits.
-fn after_night(take world: World) -> (Night?, World) {
-  night = world.pass_night()
-  (night, world)
-}
-
-fn taken_back(take world: World) -> World {
-  world.take_back_night()
-  world
-}
-
-// Calling the cow again, after taking back a night, gives the very same night and morning.
-pub proof fn night_passes_again(evening: World) {
-  require evening.dig.is_free() returns _ and not evening.dig.is_free()
-  claim if after_night(evening) returns first
-      and taken_back(first.1) returns back
-      and after_night(back) returns again {
-    again.0 == first.0
-      and again.1.dig == first.1.dig
-      and again.1.herd == first.1.herd
-      and again.1.riddling.attempt == first.1.riddling.attempt
-      and again.1.riddling.has_records_of(first.1.riddling)
-  }
-
-  if after_night(evening) returns first
-      and taken_back(first.1) returns back
-      and after_night(back) returns again {
-    (dig, nights) = (first.1.dig, evening.dig.sleeper.day)
-    judges_alike(evening.riddling, first.1.riddling, back.riddling, again.1.riddling, dig, nights)
-  }
-}
-
 // Turning away from `dig` would lose salt or nights that the player hasn't agreed to give up.
 spec fn would_lose_work(dig: Dig, given_up: Dig?) -> Bool {
   (dig.sleeper.day > 1 or not dig.pinches.is_empty()) and not dig.is_free() and given_up != dig
@@ -236,21 +189,15 @@ pub fn World.turn_to_young(
 
   if @dig.has_begun() and given_up != @dig { return false }
   parent = @herd.get(number) else return true
-  @kin = Kin {
-    name: name_for(@herd.size),
-    hue: (parent.kin.hue + seed.floor_mod(41) - 20).floor_mod(360),
-    generation: parent.kin.generation + 1,
-    parent: parent.kin.name,
-  }
-
-  @dig = Dig(parent.build, seed)
+  young = parent.young(name_for(@herd.size), seed)
+  (@kin, @dig) = (young.kin, Dig(young.build, seed))
   @last_evening = none
   @riddling.leave()
   true
 }
 
-// Turns to a stranger from the glacier, whose parts are all within a tenth of ordinary. Returns
-// false if that would lose work on any dig but `given_up`.
+// Turns to a stranger from the glacier. Returns false if that would lose work on any dig but
+// `given_up`.
 pub fn World.turn_to_stranger(edit self, seed: Int, given_up: Dig? = none) -> ignorable Bool {
   claim @herd == old @herd
   claim if would_lose_work(old @dig, given_up) { identical(self, old self) }
@@ -260,12 +207,8 @@ pub fn World.turn_to_stranger(edit self, seed: Int, given_up: Dig? = none) -> ig
   }
 
   if @dig.has_begun() and given_up != @dig { return false }
-  var dice = random.new(seed)
-  sizes = Part.all.map(_ => 90 + 10 * dice.below(3))
-
-  // A blue coat wouldn't show through the ice.
-  @kin = Kin { name: name_for(@herd.size), hue: (265 + dice.below(150)) % 360 }
-  @dig = Dig(Build(part => sizes[Int(part)]), seed)
+  stranger = Creature.stranger(name_for(@herd.size), seed)
+  (@kin, @dig) = (stranger.kin, Dig(stranger.build, seed))
   @last_evening = none
   @riddling.leave()
   true

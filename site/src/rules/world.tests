@@ -1,5 +1,5 @@
 import json
-import ./build { Percent }
+import ./build { Part, Percent }
 import ./helpers {
   Ending, at, in_nine_nights, ninth_evening, play, saved_before_taking_back, saw_off, solve,
   standing_of, world_with_raven,
@@ -44,8 +44,6 @@ test "a seed gives a young its hue, and a stranger its hue and proportions" {
   expect Part.all.map(part => world.dig.sleeper.build.size_of(part))
     == [110, 100, 90, 100, 100, 100, 90, 110, 110]
 }
-
-expect Set.of(List.filled_by(143, number => name_for(number))).size == 143
 
 test "a night that's taken back passes again just as it did, on every evening of a riddle" {
   set_time_limit(120s)
