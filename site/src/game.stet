@@ -5,11 +5,8 @@ import ./rules/dig { Dig }
 import ./rules/footprint { Footprint }
 import ./rules/grid { Cell }
 import ./rules/riddling { Attempt, Riddling }
-import ./rules/world { World }
+import ./rules/world { Next, Turn, World }
 import ./shots { Shot, shots_of }
-
-// Who's to be thawed. A young goes by its parent's place in the herd.
-pub type Next = stranger | young(Int) | riddle(RiddleNumber)
 
 live saved = storage.slot("world", World(), on.outside_change: if not @is_watching { skip_ahead() })
 
@@ -96,18 +93,13 @@ action replay(film: Film) {
   @playing = none
 }
 
-// Returns false if it would lose work on any dig but `given_up`.
-pub fn turn_to(next: Next, given_up: Dig? = none) -> ignorable Bool {
+// This loses no work on any dig but `given_up`.
+pub fn turn_to(next: Next, given_up: Dig? = none) -> ignorable Turn {
   stop_watching()
   seed = Random.below(1_000_000)
-  has_turned = @saved.change(it => match next {
-    :stranger => it.turn_to_stranger(seed, given_up: given_up)
-    :young(parent) => it.turn_to_young(parent, seed, given_up: given_up)
-    :riddle(number) => it.turn_to_riddle(number, given_up: given_up)
-  })
-
-  if has_turned { skip_ahead() }
-  has_turned
+  turn = @saved.change(it => it.turn_to(next, seed: seed, given_up: given_up))
+  if turn != :would_lose_work { skip_ahead() }
+  turn
 }
 
 pub fn watch_the_raven(number: RiddleNumber) {

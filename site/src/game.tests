@@ -72,7 +72,7 @@ test "whatever a tab has missed, its next move leaves it showing the saved world
   var newer = World()
   match each("salt", "stranger", "freed") {
     "salt" => newer.sprinkle(at(45, 10))
-    "stranger" => newer.turn_to_stranger(3)
+    "stranger" => newer.turn_to(:stranger, seed: 3)
     else => saw_off(edit newer)
   }
 

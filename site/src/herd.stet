@@ -2,9 +2,10 @@
 import icons { Icon }
 import widgets/dialog
 import ./controls { TakeBackNight }
-import ./game { Next }
+import ./game
 import ./portrait { Portrait }
 import ./rules/dig { Dig }
+import ./rules/world { Next }
 import ./story { descent_of, features_of }
 
 // A press that was meant for Skip may come at any time after the night has ended. So some words
@@ -26,7 +27,7 @@ pub view WhoIsNext() {
 pub fn ask_to_turn_to(next: Next) -> Bool {
   // Another tab may move on while the question is open, and then it has to be asked afresh.
   var given_up: Dig? = none
-  while not game.turn_to(next, given_up: given_up) {
+  while game.turn_to(next, given_up: given_up) == :would_lose_work {
     given_up = game.dig
     is_sure = await dialog.confirm(
       "Leave {game.world.kin.name} in the ice?",

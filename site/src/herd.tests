@@ -124,7 +124,7 @@ test "a tab that hasn't heard of the next dig doesn't thaw another over it" {
   tab = open_last_evening()
   pass_night(tab)
   var world = saved_world(tab)
-  world.turn_to_young(0, 7)
+  world.turn_to(:young(0), seed: 7)
   _ = world.pass_night()
   store_world(tab, world, is_heard: false)
   tab.click(each("Thaw a stranger", "Thaw Audla’s young"))

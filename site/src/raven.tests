@@ -129,9 +129,9 @@ test "the help explains the riddles, and watching the raven" {
 test "a world that was saved before there were riddles opens as it was, and lists three" {
   set_time_limit(120s)
   var world = world_with_raven()
-  world.turn_to_young(0, 7)
+  world.turn_to(:young(0), seed: 7)
   saw_off(edit world)
-  world.turn_to_young(1, 7)
+  world.turn_to(:young(1), seed: 7)
   play(edit world, [on_the_ears])
   tab = open_on_text(saved_before_riddles(world))
   expect text_of(tab, "#hour, #sleeper h2, #part-ears .size") == "Evening 2 | Hulka | 160%"
@@ -144,7 +144,7 @@ test "a world that was saved before there were riddles opens as it was, and list
 test "a tab that hasn't heard of a record doesn't lose it, whatever its next move" {
   set_time_limit(120s)
   var world = world_with_raven()
-  world.turn_to_riddle(1)
+  world.turn_to(:riddle(1))
   tab = open_on(world)
   solve(edit world, 1)
   store_world(tab, world, is_heard: false)

@@ -21,7 +21,7 @@ fn evening_in(tab: BrowserTab) -> Text {
 // A young was given five pinches on its second evening, and is now on its third.
 fn evening_after_salting() -> World {
   var world = world_with_raven()
-  world.turn_to_young(0, 7)
+  world.turn_to(:young(0), seed: 7)
   play(edit world, [[], on_the_ears])
   world
 }
@@ -94,7 +94,7 @@ test "taking back the night that lost a try opens it again" {
 test "taking back the night that solved a riddle opens the try, and keeps the record" {
   set_time_limit(120s)
   var world = world_with_raven()
-  world.turn_to_riddle(1)
+  world.turn_to(:riddle(1))
   play(edit world, riddle_at(1).answer)
   tab = open_on(world)
   tab.click(take_back)
@@ -135,7 +135,7 @@ test "a wish that an earlier creature had granted stays" {
   set_time_limit(120s)
   var world = world_with_raven()
   for _ in 0..2 {
-    world.turn_to_riddle(1)
+    world.turn_to(:riddle(1))
     play(edit world, riddle_at(1).answer)
   }
 
@@ -171,7 +171,7 @@ test "a tab that hasn't heard that the offer has ended takes nothing back" {
   set_time_limit(120s)
   var world = world_with_raven()
   tab = open_on(world)
-  if each(true, false) { world.take_back_night() } else { world.turn_to_young(0, 7) }
+  if each(true, false) { world.take_back_night() } else { world.turn_to(:young(0), seed: 7) }
   world.sprinkle(at(52, 20))
   store_world(tab, world, is_heard: false)
   tab.click(take_back)

@@ -9,7 +9,7 @@ with test_tabs
 
 fn world_on_first_riddle() -> World {
   var world = world_with_raven()
-  world.turn_to_riddle(1)
+  world.turn_to(:riddle(1))
   world
 }
 

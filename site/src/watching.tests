@@ -15,7 +15,7 @@ with test_tabs
 // A young is on its third evening, with five pinches laid. Riddle 2 is solved.
 fn dig_under_way() -> World {
   var world = world_with_records([(2, 6)])
-  world.turn_to_young(0, 7)
+  world.turn_to(:young(0), seed: 7)
   play(edit world, [on_the_ears, []])
   for row in 10..15 { world.sprinkle(at(45, row)) }
   world
@@ -101,7 +101,7 @@ test "another tab's move doesn't cut the raven's night short, and is there after
 test "watching that begins in the player's own night leaves them on the evening after it" {
   set_time_limit(120s)
   var world = world_with_records([])
-  world.turn_to_riddle(2)
+  world.turn_to(:riddle(2))
   tab = open_on(world)
   tab.click("Call the cow")
   watch_first_riddle(tab)

@@ -84,7 +84,7 @@ pub fn world_at(number: RiddleNumber) -> World {
 // The raven's pinches are laid for the night that solves riddle 1.
 pub fn fifth_evening() -> World {
   var world = world_with_raven()
-  world.turn_to_riddle(1)
+  world.turn_to(:riddle(1))
   play(edit world, riddle_at(1).answer[..4])
   for cell in riddle_at(1).answer[4] { world.sprinkle(cell) }
   world
@@ -99,7 +99,7 @@ pub type Ending = licked_free | grown_free | held
 // so a morning gives each 6 points, and only a thin bar runs from the tail to the glacier.
 pub fn ninth_evening(neck: Percent, ending: Ending) -> World {
   var world = world_at(in_nine_nights)
-  world.turn_to_riddle(in_nine_nights)
+  world.turn_to(:riddle(in_nine_nights))
   if ending == :licked_free { world.sprinkle(at(52, 18)) }
   born = world.dig.sleeper.born
   build = Build(part => match part {
@@ -125,7 +125,7 @@ pub fn play(edit world: World, evenings: [List<Cell>]) {
 
 // Starts the riddle and plays the raven's answer, after some nights in which nothing happens.
 pub fn solve(edit world: World, number: RiddleNumber, idle_nights: Size = 0) {
-  world.turn_to_riddle(number, given_up: copy world.dig)
+  world.turn_to(:riddle(number), given_up: copy world.dig)
   play(edit world, no_salt(idle_nights) + riddle_at(number).answer)
 }
 
@@ -164,7 +164,7 @@ pub fn Oddity.sleeper(self) -> Sleeper {
 // A try at riddle 2 on its seventh evening. The head has pushed the sleeping ears into the sky.
 pub fn ears_in_the_sky() -> World {
   var world = world_with_raven()
-  world.turn_to_riddle(2)
+  world.turn_to(:riddle(2))
   play(edit world, [
     [at(17, 17), at(19, 16), at(17, 18)],
     [

@@ -9,12 +9,12 @@ fn verdict_in(world: World) -> Verdict? { world.riddling.attempt?.verdict }
 
 test "no riddle can be started before the first creature is free, nor one that isn't listed" {
   var world = World()
-  world.turn_to_riddle(1)
+  expect world.turn_to(:riddle(1)) == :not_on_offer
   expect world == World()
   saw_off(edit world)
   expect world.riddling.listed() == [1, 2, 3]
   before = copy world
-  world.turn_to_riddle(4)
+  expect world.turn_to(:riddle(4)) == :not_on_offer
   expect world == before
   solve(edit world, 2)
   expect world.riddling.listed() == [1, 2, 3, 4]
@@ -29,13 +29,13 @@ test "the list has the solved riddles and the first three unsolved, however they
 test "a riddle starts the same in any world, and on every try" {
   var one = world_with_raven(), other = world_with_raven()
   solve(edit other, 3)
-  one.turn_to_riddle(1)
-  other.turn_to_riddle(1)
+  one.turn_to(:riddle(1))
+  other.turn_to(:riddle(1))
   first = copy one.dig
   expect other.dig == first and other.kin.hue == one.kin.hue and other.herd != one.herd
   play(edit one, riddle_at(1).answer[..2])
-  expect not one.turn_to_riddle(1)
-  expect one.turn_to_riddle(1, given_up: copy one.dig)
+  expect one.turn_to(:riddle(1)) == :would_lose_work
+  expect one.turn_to(:riddle(1), given_up: copy one.dig) == :turned
   expect one.dig == first and one.riddling == Riddling { attempt: other.riddling.attempt }
 }
 
@@ -92,7 +92,7 @@ test "the ninth night counts, whether the licking frees the creature or the morn
 
 test "a lost try keeps its reason, and can be carried on as an ordinary dig" {
   var world = world_with_raven()
-  world.turn_to_riddle(1)
+  world.turn_to(:riddle(1))
   play(edit world, no_salt(riddle_at(1).limit() - 1))
   expect verdict_in(world) == :open
   play(edit world, no_salt(1))
@@ -108,8 +108,13 @@ test "a lost try keeps its reason, and can be carried on as an ordinary dig" {
 test "a young or a stranger has no riddle, even if it's just what one wanted" {
   var world = world_with_raven()
   solve(edit world, 1, idle_nights: 2)
-  world.turn_to_riddle(1)
-  if each(true, false) { world.turn_to_young(1, 7) } else { world.turn_to_stranger(7) }
+  world.turn_to(:riddle(1))
+  if each(true, false) {
+    world.turn_to(:young(1), seed: 7)
+  } else {
+    world.turn_to(:stranger, seed: 7)
+  }
+
   expect world.riddling.attempt is none
   saw_off(edit world)
   expect world.riddling.record_of(1) == 7
@@ -117,9 +122,9 @@ test "a young or a stranger has no riddle, even if it's just what one wanted" {
 
 test "a world that was saved before there were riddles opens as it was, with none solved" {
   var world = world_with_raven()
-  world.turn_to_young(0, 7)
+  world.turn_to(:young(0), seed: 7)
   saw_off(edit world)
-  world.turn_to_stranger(3)
+  world.turn_to(:stranger, seed: 3)
   play(edit world, [List.filled(5, at(19, 8))])
   opened = json.decode<World>(saved_before_riddles(world))
   expect standing_of(opened) == standing_of(world) and opened.herd.size == 2

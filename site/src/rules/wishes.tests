@@ -54,7 +54,7 @@ test "every wish can be granted by play, within two generations" {
   raise_for(edit world, wish)
   if wish is :elephant | :dragon {
     expect wish.granted_by(world.herd) is none
-    world.turn_to_young(0, 2)
+    world.turn_to(:young(0), seed: 2)
     raise_for(edit world, wish)
   }
 

@@ -25,40 +25,22 @@ pub type World {
 }
   // Only a night, or taking it back, changes the herd.
   claim every method except [pass_night, take_back_night] { @herd == old @herd }
-  // Until the player turns to another sleeper, only those move the tongue or change the block.
-  claim every method except [
-    pass_night,
-    take_back_night,
-    turn_to_young,
-    turn_to_stranger,
-    turn_to_riddle,
-  ] {
-    @dig.tongue == old @dig.tongue and @dig.ice == old @dig.ice and @dig.sleeper == old @dig.sleeper
+  // Until the player turns to another sleeper, only those move the tongue, change the block, begin
+  // or end a try at a riddle, or change the evening that's kept.
+  claim every method except [pass_night, take_back_night, turn_to] {
+    @dig.tongue == old @dig.tongue
+      and @dig.ice == old @dig.ice
+      and @dig.sleeper == old @dig.sleeper
+      and @riddling.attempt == old @riddling.attempt
+      and @last_evening == old @last_evening
   }
-  // Nor does anything else begin a try at a riddle, or end one.
-  claim every method except [
-    pass_night,
-    take_back_night,
-    turn_to_young,
-    turn_to_stranger,
-    turn_to_riddle,
-  ] { @riddling.attempt == old @riddling.attempt }
   // However nights are passed and taken back, the herd has the sleeper once if it's free and not at
   // all if it's in the ice, and nobody else comes or goes.
-  claim every method except [turn_to_young, turn_to_stranger, turn_to_riddle] {
+  claim every method except [turn_to] {
     if (old @dig).is_free() returns _ and old @is_herd_in_step() {
       @is_herd_in_step() and @elders() == old @elders()
     }
   }
-  // Only a night can be taken back, and the pinches since make no difference to the evening it
-  // keeps.
-  claim every method except [
-    pass_night,
-    take_back_night,
-    turn_to_young,
-    turn_to_stranger,
-    turn_to_riddle,
-  ] { @last_evening == old @last_evening }
   // Only a night changes a record, and nothing loses one or makes it worse.
   claim every method except [pass_night] { @riddling.has_records_of(old @riddling) }
   claim every method { @riddling.keeps_records_of(old @riddling) }
@@ -162,89 +144,63 @@ pub fn World.take_back_night(edit self) {
   @riddling.go_back_to(evening.attempt)
 }
 
+// Who's to be thawed. A young goes by its parent's place in the herd.
+pub type Next = stranger | young(Int) | riddle(RiddleNumber)
+
+// What came of trying to turn to another sleeper. Unless it's `turned`, nothing has changed.
+pub type Turn = turned | would_lose_work | not_on_offer
+
 // Turning away from `dig` would lose salt or nights that the player hasn't agreed to give up.
 spec fn would_lose_work(dig: Dig, given_up: Dig?) -> Bool {
   (dig.sleeper.day > 1 or not dig.pinches.is_empty()) and not dig.is_free() and given_up != dig
 }
 
-// Turns to the frozen young of the creature that's at `number` in the herd. Returns false if that
-// would lose work on any dig but `given_up`.
-pub fn World.turn_to_young(
+// A young needs a parent, and the raven comes once the herd has a creature.
+fn World.offers(self, next: Next) -> Bool {
+  claim if next == :stranger { result }
+  claim if next is :young(parent) { result == (@herd.get(parent) is not none) }
+
+  match next {
+    :stranger => true
+    :young(parent) => 0 <= parent < @herd.size
+    :riddle(number) => not @herd.is_empty() and @riddling.listed().has(number)
+  }
+}
+
+// Puts `next` in the ice, unless that would lose work on any dig but `given_up`. A riddle's dig
+// depends on nothing but its number, so only the others need a `seed`.
+pub fn World.turn_to(
   edit self,
-  number: Int,
-  seed: Int,
+  next: Next,
+  seed: Int = 0,
   given_up: Dig? = none,
-) -> ignorable Bool {
-  claim @herd == old @herd
-  claim if would_lose_work(old @dig, given_up) { identical(self, old self) }
-  claim result == not would_lose_work(old @dig, given_up)
-  claim if result and @herd.get(number) is some(parent) {
-    @dig.sleeper.build == parent.build
-      and @dig.is_untouched()
-      and @riddling.attempt is none
-      and not @can_take_back_night()
-  } else {
-    identical(self, old self)
+) -> ignorable Turn {
+  claim (result == :would_lose_work) == would_lose_work(old @dig, given_up)
+  claim (result == :turned) == (not would_lose_work(old @dig, given_up) and old @offers(next))
+  claim if result != :turned { identical(self, old self) }
+  claim if result == :turned {
+    @dig.is_untouched() and not @can_take_back_night() and match next {
+      :stranger => @riddling.attempt is none
+      :young(parent) => @riddling.attempt is none and @dig.sleeper.build == @herd[parent].build
+      :riddle(number) => not @herd.is_empty()
+        and @riddling.attempt == Attempt { number, verdict: :open }
+        and @dig == riddle_at(number).first_evening()
+    }
   }
 
-  if @dig.has_begun() and given_up != @dig { return false }
-  parent = @herd.get(number) else return true
-  young = parent.young(name_for(@herd.size), seed)
-  (@kin, @dig) = (young.kin, Dig(young.build, seed))
-  @last_evening = none
-  @riddling.leave()
-  true
-}
+  if @dig.has_begun() and given_up != @dig { return :would_lose_work }
+  if not @offers(next) { return :not_on_offer }
 
-// Turns to a stranger from the glacier. Returns false if that would lose work on any dig but
-// `given_up`.
-pub fn World.turn_to_stranger(edit self, seed: Int, given_up: Dig? = none) -> ignorable Bool {
-  claim @herd == old @herd
-  claim if would_lose_work(old @dig, given_up) { identical(self, old self) }
-  claim result == not would_lose_work(old @dig, given_up)
-  claim if result {
-    @dig.is_untouched() and @riddling.attempt is none and not @can_take_back_night()
+  name = name_for(@herd.size)
+  (@kin, @dig) = match next {
+    :stranger => frozen(Creature.stranger(name, seed), seed)
+    :young(parent) => frozen(@herd[parent].young(name, seed), seed)
+    :riddle(number) => (Kin { name, hue: riddle_at(number).hue }, riddle_at(number).first_evening())
   }
 
-  if @dig.has_begun() and given_up != @dig { return false }
-  stranger = Creature.stranger(name_for(@herd.size), seed)
-  (@kin, @dig) = (stranger.kin, Dig(stranger.build, seed))
+  if next is :riddle(number) { @riddling.begin(number) } else { @riddling.leave() }
   @last_evening = none
-  @riddling.leave()
-  true
+  :turned
 }
 
-// The raven comes once the herd has a creature.
-pub fn World.offers_riddle(self, number: RiddleNumber) -> Bool {
-  not @herd.is_empty() and @riddling.listed().has(number)
-}
-
-// Begins a try at a riddle, if it's on offer. Returns false if that would lose work on any dig but
-// `given_up`.
-pub fn World.turn_to_riddle(
-  edit self,
-  number: RiddleNumber,
-  given_up: Dig? = none,
-) -> ignorable Bool {
-  claim if would_lose_work(old @dig, given_up) { identical(self, old self) }
-  claim result == not would_lose_work(old @dig, given_up)
-  claim if @herd.is_empty() { identical(self, old self) }
-
-  // The dig depends on nothing but the riddle's number.
-  claim if result and old @offers_riddle(number) {
-    @dig == riddle_at(number).first_evening()
-      and @dig.is_untouched()
-      and @riddling.attempt == Attempt { number, verdict: :open }
-      and not @can_take_back_night()
-  } else {
-    identical(self, old self)
-  }
-
-  if @dig.has_begun() and given_up != @dig { return false }
-  if not @offers_riddle(number) { return true }
-  @kin = Kin { name: name_for(@herd.size), hue: riddle_at(number).hue }
-  @dig = riddle_at(number).first_evening()
-  @last_evening = none
-  @riddling.begin(number)
-  true
-}
+fn frozen(unborn: Creature, seed: Int) -> (Kin, Dig) { (unborn.kin, Dig(unborn.build, seed)) }

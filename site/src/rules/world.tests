@@ -15,7 +15,7 @@ test "a creature joins the herd once, and its young start with its ears" {
   long_eared = Build(part => if part == :ears { 300 } else { 100 })
   expect world.herd == [Creature { kin: Kin { name: "Audla", hue: 24 }, build: long_eared }]
 
-  world.turn_to_young(0, 20)
+  world.turn_to(:young(0), seed: 20)
   expect world.kin == Kin { name: "Brimri", hue: 24, generation: 2, parent: "Audla" }
   _ = world.pass_night()
   expect world.dig.sleeper.build == long_eared and not world.dig.is_free()
@@ -23,13 +23,13 @@ test "a creature joins the herd once, and its young start with its ears" {
 
 test "there are no young without a parent" {
   var world = World()
-  world.turn_to_young(each(-1, 0), 7)
+  expect world.turn_to(:young(each(-1, 0)), seed: 7) == :not_on_offer
   expect world == World()
 }
 
 test "a stranger is close to ordinary, and held fast" {
   var world = World()
-  world.turn_to_stranger(each(0..10))
+  world.turn_to(:stranger, seed: each(0..10))
   expect Part.all.all(part => 90 <= world.dig.sleeper.build.size_of(part) <= 110)
   expect world.kin.parent is none and not world.dig.is_free()
 }
@@ -37,9 +37,9 @@ test "a stranger is close to ordinary, and held fast" {
 test "a seed gives a young its hue, and a stranger its hue and proportions" {
   (seed, hue) = each((3, 7), (40, 44))
   var world = world_with_raven()
-  world.turn_to_young(0, seed)
+  world.turn_to(:young(0), seed: seed)
   expect (world.herd[0].kin.hue, world.kin.name, world.kin.hue) == (24, "Brimri", hue)
-  world.turn_to_stranger(3)
+  world.turn_to(:stranger, seed: 3)
   expect world.kin == Kin { name: "Brimri", hue: 294 }
   expect Part.all.map(part => world.dig.sleeper.build.size_of(part))
     == [110, 100, 90, 100, 100, 100, 90, 110, 110]
@@ -49,7 +49,7 @@ test "a night that's taken back passes again just as it did, on every evening of
   set_time_limit(120s)
   number = each(1, 2, 3)
   var world = world_with_raven()
-  world.turn_to_riddle(number)
+  world.turn_to(:riddle(number))
   for pinches in riddle_at(number).answer {
     for cell in pinches { world.sprinkle(cell) }
     evening = copy world
@@ -88,7 +88,7 @@ test "however the last night of a try ended, taking it back opens the try and ke
 
 test "a try that an earlier night lost stays lost" {
   var world = world_with_raven()
-  world.turn_to_riddle(1)
+  world.turn_to(:riddle(1))
   play(edit world, [riddle_at(1).answer[0], [], [], [], []])
   world.take_back_night()
   expect world.dig.sleeper.day == 5 and world.riddling.attempt?.verdict == :overgrown(:ears)
@@ -97,7 +97,7 @@ test "a try that an earlier night lost stays lost" {
 test "a night that's taken back doesn't count toward the record" {
   var world = world_with_raven()
   solve(edit world, 1, idle_nights: 2)
-  world.turn_to_riddle(1)
+  world.turn_to(:riddle(1))
   for pinches in riddle_at(1).answer {
     _ = world.pass_night()
     world.take_back_night()
@@ -109,17 +109,17 @@ test "a night that's taken back doesn't count toward the record" {
 
 test "turning to another sleeper ends the offer, unless the turn doesn't happen" {
   var world = world_with_raven()
-  world.turn_to_riddle(1)
+  world.turn_to(:riddle(1))
   _ = world.pass_night()
   before = copy world
-  world.turn_to_stranger(3)
-  world.turn_to_young(1, 3, given_up: before.dig)
-  world.turn_to_riddle(4, given_up: before.dig)
+  world.turn_to(:stranger, seed: 3)
+  world.turn_to(:young(1), seed: 3, given_up: before.dig)
+  world.turn_to(:riddle(4), given_up: before.dig)
   expect world == before and world.can_take_back_night()
   match each("young", "stranger", "riddle") {
-    "young" => world.turn_to_young(0, 3, given_up: before.dig)
-    "stranger" => world.turn_to_stranger(3, given_up: before.dig)
-    else => world.turn_to_riddle(1, given_up: before.dig)
+    "young" => world.turn_to(:young(0), seed: 3, given_up: before.dig)
+    "stranger" => world.turn_to(:stranger, seed: 3, given_up: before.dig)
+    else => world.turn_to(:riddle(1), given_up: before.dig)
   }
 
   turned = copy world
@@ -131,7 +131,7 @@ test "a world that was saved before a night could be taken back opens as it was,
   var world = world_with_raven()
   solve(edit world, 2)
   if each(true, false) {
-    world.turn_to_riddle(1)
+    world.turn_to(:riddle(1))
     play(edit world, riddle_at(1).answer[..2])
   }
 
@@ -166,9 +166,9 @@ test "taking back agrees with keeping a copy of the world, and nobody is in the 
         expect world.riddling.attempt == wanted.riddling.attempt
         expect world.riddling.record_of(in_nine_nights) == before.riddling.record_of(in_nine_nights)
       }
-      :young => if world.turn_to_young(0, 7) { kept = none }
-      :stranger => if world.turn_to_stranger(7) { kept = none }
-      :riddle => if world.turn_to_riddle(in_nine_nights) { kept = none }
+      :young => if world.turn_to(:young(0), seed: 7) == :turned { kept = none }
+      :stranger => if world.turn_to(:stranger, seed: 7) == :turned { kept = none }
+      :riddle => if world.turn_to(:riddle(in_nine_nights)) == :turned { kept = none }
     }
 
     names = Set.of(world.herd.map(creature => copy creature.kin.name))
