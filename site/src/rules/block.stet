@@ -4,6 +4,7 @@ import random
 import ./build { Part }
 import ./footprint { Footprint }
 import ./grid { Cell, distance_squared }
+import ./hold { is_bare }
 import ./ice { Ice, max_thickness }
 import ./point { Point, block_height, middle_of, xy }
 
@@ -12,9 +13,16 @@ const over_the_sleeper = 76.0
 const far_from_the_sleeper = 230.0
 
 pub fn freeze(footprint: Footprint, seed: Int) -> Ice {
-  // No part of a sleeper is ever bare at the start.
+  // Every cell that the sleeper has in the grid starts under ice.
   claim every part in Part.all {
     every cell in footprint.cells_of(part) { result.covers(cell) }
+  }
+
+  // So no part that lies within the grid starts bare. That they all do is only tested.
+  claim every part in Part.all {
+    if footprint.count_beyond_grid(part) == 0 and not footprint.cells_of(part).is_empty() {
+      not is_bare(part, result, footprint)
+    }
   }
 
   var dice = random.new(seed)

@@ -27,11 +27,13 @@ pub fn bed_for(born: Build) -> Bed {
 // A cell of the grid, or one that it would have if it went on into the sky.
 data Place { column: Int, row: Int }
 
-// All of a part: its cells in the grid, and how many more it has beyond.
-pub data Extent { cells: List<Cell>, beyond: Size }
+// All of a part: its cells in the grid, and how many more it has beyond. There's just one list of
+// cells, so those that wake a part are those that hold it.
+type Extent { cells: List<Cell>, beyond: Size, shows_only_in_sky: Bool }
+  claim if @shows_only_in_sky { @beyond > 0 }
 
-pub type Footprint { cells: List<List<Cell>>, extents: List<Extent> }
-  claim @cells.size == part_count and @extents.size == part_count
+pub type Footprint { extents: List<Extent> }
+  claim @extents.size == part_count
 
 pub fn Footprint.new(sleeper: Sleeper) -> Footprint {
   bed = bed_for(sleeper.born)
@@ -43,36 +45,35 @@ pub fn Footprint.new(sleeper: Sleeper) -> Footprint {
     }
   }
 
-  cells = Part.all.map(part => {
-    in_grid = touched[Int(part)].keys().filter(place => place.cell() is not none)
-    belonging_to(part, in_grid, in_front).filter_map(place => place.cell())
-  })
-
-  extents = Part.all.map(part => {
-    places = belonging_to(part, touched[Int(part)].keys(), in_front)
-    Extent {
-      cells: places.filter_map(place => place.cell()),
-      beyond: places.count(place => place.cell() is none),
-    }
-  })
-
-  Footprint { cells, extents }
+  Footprint { extents: Part.all.map(part => extent_of(part, touched[Int(part)].keys(), in_front)) }
 }
 
 // Where parts overlap, a cell belongs to the one in front, since that's the one that a player sees.
-// A part that's wholly hidden keeps all of its cells.
-fn belonging_to(part: Part, touched: [Place], in_front: Map<Place, Part>) -> List<Place> {
+// A part that shows nowhere in the grid keeps its hidden cells, so that ice can still hold it.
+fn extent_of(part: Part, touched: [Place], in_front: Map<Place, Part>) -> Extent {
   seen = touched.filter(place => in_front.get(place) == part)
-  if seen.is_empty() { touched } else { seen }
+  own = if seen.is_empty() { touched } else { seen[..] }
+  cells = cells_among(own)
+  beyond = own.size - cells.size
+  if cells.is_empty() and beyond > 0 {
+    return Extent { cells: cells_among(touched), beyond, shows_only_in_sky: true }
+  }
+
+  Extent { cells, beyond, shows_only_in_sky: false }
 }
 
-fn Place.cell(self) -> Cell? { cell_at(@column, @row) }
+fn cells_among(places: [Place]) -> List<Cell> {
+  places.filter_map(place => cell_at(place.column, place.row))
+}
 
-// The cells by which ice can hold a part. What's beyond the grid has no say in these, so a part
-// that shows only out there keeps its hidden cells.
-pub fn Footprint.cells_of(self, part: Part) -> [Cell] { @cells[Int(part)] }
+pub fn Footprint.cells_of(self, part: Part) -> [Cell] { @extents[Int(part)].cells }
 
-pub fn Footprint.extent_of(self, part: Part) -> read Extent { @extents[Int(part)] }
+pub fn Footprint.count_beyond_grid(self, part: Part) -> Size { @extents[Int(part)].beyond }
+
+// All the cells that such a part has in the grid are hidden behind other parts.
+pub fn Footprint.shows_only_in_sky(self, part: Part) -> Bool {
+  @extents[Int(part)].shows_only_in_sky
+}
 
 pub fn Footprint.parts_at(self, cell: Cell) -> List<Part> {
   claim every part: Part { result.has(part) == @cells_of(part).has(cell) }

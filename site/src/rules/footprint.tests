@@ -48,14 +48,15 @@ test "a sleeper never grows into the glacier or the ground" (born: Build, grown:
   expect corner.x < block_width - cell_size and corner.y < block_height
 }
 
-test "every part of any newborn touches some cell" (born: Build) {
-  footprint = Footprint(Sleeper(born))
-  expect Part.all.all(part => not footprint.cells_of(part).is_empty())
-}
-
 test "nor does one whose parts are partly grown" (born: Build, build: Build) {
   bed = bed_for(born)
   figure = figure_of(grown_toward(born, build).build, frozen_pose)
   corner = bed.origin + figure.bounds().high * bed.scale
   expect corner.x < block_width - cell_size and corner.y < block_height
+}
+
+test "every part of any newborn touches some cell, and has none beyond the grid" (born: Build) {
+  footprint = Footprint(Sleeper(born))
+  expect Part.all.all(part => not footprint.cells_of(part).is_empty())
+  expect Part.all.all(part => footprint.count_beyond_grid(part) == 0)
 }

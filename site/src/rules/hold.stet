@@ -35,9 +35,11 @@ pub fn percent_clear(part: Part, ice: Ice, footprint: Footprint) -> Int {
 
 // A part counts as uncovered once at least half of it is clear. There's no ice beyond the grid.
 pub fn is_bare(part: Part, ice: Ice, footprint: Footprint) -> Bool {
-  spec extent = footprint.extent_of(part)
-  spec in_the_open = extent.beyond + extent.cells.count(cell => not ice.covers(cell))
-  claim result == (in_the_open >= extent.cells.count(cell => ice.covers(cell)))
+  // In the grid, this goes by the very cells that hold the part.
+  spec cells = footprint.cells_of(part)
+  spec in_the_open = footprint.count_beyond_grid(part) + cells.count(cell => not ice.covers(cell))
+  claim result
+    == (footprint.shows_only_in_sky(part) or in_the_open >= cells.count(cell => ice.covers(cell)))
 
   (clear, all) = share_clear(part, ice, footprint)
   2 * clear >= all
@@ -45,9 +47,12 @@ pub fn is_bare(part: Part, ice: Ice, footprint: Footprint) -> Bool {
 
 // How many of a part's cells are clear, and how many it has, in the grid and beyond.
 fn share_clear(part: Part, ice: Ice, footprint: Footprint) -> (Int, Int) {
-  extent = footprint.extent_of(part)
-  all = extent.cells.size + extent.beyond
-  (all - extent.cells.count(cell => ice.covers(cell)), all)
+  beyond = footprint.count_beyond_grid(part)
+
+  // Its hidden cells can hold such a part, but all that's seen of it is clear.
+  if footprint.shows_only_in_sky(part) { return (beyond, beyond) }
+  all = footprint.cells_of(part).size + beyond
+  (all - ice_on(part, ice, footprint), all)
 }
 
 // The last few cells that hold a sleeper are easy to miss. These are the ones on the sleeper

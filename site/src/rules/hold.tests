@@ -125,6 +125,13 @@ test "so they do for the oddest shapes, with ice on every cell of the grid" (odd
   expect_plain_shares(oddity.sleeper(), Ice(_ => 50))
 }
 
+test "horns that show only in the sky are all clear, though ice holds their hidden roots" {
+  long_necked = Build(part => if part is :neck | :head { 300 } else { 100 })
+  (footprint, ice) = (Footprint(grown_toward(Build.ordinary(), long_necked)), Ice(_ => 50))
+  expect Part.all.filter(part => footprint.shows_only_in_sky(part)) == [:horns]
+  expect percent_clear(:horns, ice, footprint) == 100 and ice_on(:horns, ice, footprint) == 6
+}
+
 test "no part of a newborn is in the open" (born: Build) {
   expect plain_shares(Sleeper(born), Ice(_ => 50)).all(((clear, _)) => clear == 0)
 }
