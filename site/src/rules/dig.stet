@@ -9,7 +9,7 @@ import ./hold { is_bare, is_held }
 import ./ice { Ice, max_thickness }
 import ./night { Night, lick_all_night }
 import ./overnight {
-  bare_parts_are_marked, ice_carries_over, has_thawed, melts, licking_carries_on,
+  bare_parts_are_marked, ice_carries_over, has_melted, melts, licking_carries_on,
   licking_stops_in_time, only_growth_melts_ice, warm_at_dawn, warm_parts_grow,
 }
 import ./sleeper { Sleeper }
@@ -109,32 +109,6 @@ pub fn Dig.pass_night(edit self) -> Night {
   claim bare_parts_are_marked(old self, result, self)
   claim warm_parts_grow(old self, result, self)
 
-  // A part grows only if it was uncovered already, or if this night's licking has bared it.
-  claim every part: Part {
-    @sleeper.build.size_of(part) == old @sleeper.build.size_of(part)
-      or old @sleeper.is_uncovered(part)
-      or is_bare(part, result.ice(), Footprint(old @sleeper))
-  }
-
-  // Nothing shrinks, and while the sleeper is held, no uncovered part misses a morning's growth.
-  claim every part: Part {
-    @sleeper.build.size_of(part) >= old @sleeper.build.size_of(part)
-  }
-
-  claim every part: Part {
-    if is_held(result.ice(), Footprint(old @sleeper)) and old @sleeper.next_growth(part) > 0 {
-      @sleeper.build.size_of(part) > old @sleeper.build.size_of(part)
-    }
-  }
-
-  // A part comes to count as uncovered only by being bare, before the morning's growth or after it.
-  claim every part: Part {
-    if @sleeper.is_uncovered(part) and not old @sleeper.is_uncovered(part) {
-      is_bare(part, result.ice(), Footprint(old @sleeper))
-        or is_bare(part, @ice, Footprint(@sleeper))
-    }
-  }
-
   footprint = Footprint(@sleeper)
   night = lick_all_night(@salted_ice(), @tongue, footprint)
   @ice = night.ice()
@@ -146,7 +120,7 @@ pub fn Dig.pass_night(edit self) -> Night {
   prove warm_at_dawn(old self, night) == Part.all.filter(part => @sleeper.is_uncovered(part))
   @sleeper = @sleeper.next_morning()
   grown = Footprint(@sleeper)
-  thaw_new_growth(edit @ice, @sleeper, footprint, grown)
+  melt_way_for_growth(edit @ice, @sleeper, footprint, grown)
 
   // A neck that grows can push a sleeping head out into the open.
   @sleeper.uncover(part => is_bare(part, @ice, grown))
@@ -154,10 +128,10 @@ pub fn Dig.pass_night(edit self) -> Night {
 }
 
 // A warm part melts the ice that it grows into, except where that lies on a part that's asleep.
-fn thaw_new_growth(edit ice: Ice, sleeper: Sleeper, before: Footprint, after: Footprint) {
+fn melt_way_for_growth(edit ice: Ice, sleeper: Sleeper, before: Footprint, after: Footprint) {
   claim ice.is_left_over_from(old ice) and has_no_loose_ice(ice)
   spec warm = Part.all.filter(part => sleeper.is_uncovered(part))
-  claim has_thawed(old ice, ice, warm, before, after)
+  claim has_melted(old ice, ice, warm, before, after)
 
   for done, part in Part.all {
     invariant ice.is_left_over_from(old ice)

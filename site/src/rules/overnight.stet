@@ -50,7 +50,7 @@ pub spec fn ice_carries_over(night: Night, next: Dig) -> Bool {
 // Apart from the licks, ice goes only in the morning, as the parts grow.
 pub spec fn only_growth_melts_ice(evening: Dig, night: Night, next: Dig) -> Bool {
   if not has_morning(evening, night) { return next.ice == ice_at_dawn(night) }
-  has_thawed(
+  has_melted(
     ice_at_dawn(night),
     next.ice,
     warm_at_dawn(evening, night),
@@ -60,7 +60,7 @@ pub spec fn only_growth_melts_ice(evening: Dig, night: Night, next: Dig) -> Bool
 }
 
 // The cells that growth melts are gone, and any other is gone only if it has been cut off.
-pub spec fn has_thawed(
+pub spec fn has_melted(
   dawn: Ice,
   ice: Ice,
   warm: [Part],
