@@ -8,6 +8,8 @@ import ./help { Help, Shortcut }
 import ./herd { Pasture, WhoIsNext }
 import ./parts { Parts }
 import ./raven { Riddles }
+import ./ravens_world
+import ./replay
 import ./rules/wishes { Wish }
 import ./sound { SoundSwitch }
 import ./stage { Stage }
@@ -23,10 +25,10 @@ var listener = shortcuts.Listener()
 
 fn run(shortcut: Shortcut) {
   match shortcut {
-    :call => if game.is_watching { game.show_ravens_night() } else { game.call_the_cow() }
+    :call => if game.is_watching { ravens_world.show_night() } else { game.call_the_cow() }
     :undo => game.take_back_pinch()
     :take_back_night => game.take_back_night()
-    :skip => game.skip_ahead()
+    :skip => replay.skip_ahead()
     :stop_watching => if game.is_watching { go_back() }
     :help => @popup = :help
   }

@@ -1,6 +1,7 @@
 // The salt that's left, and the buttons that end an evening or go back to one.
 import icons { Icon }
 import ./game
+import ./replay
 import ./rules/dig { pinches_in_an_evening }
 
 pub view Controls() {
@@ -17,7 +18,7 @@ pub view Controls() {
       <Icon name={icons.moon}/>"Call the cow"
     </button>
     if game.is_playing {
-      <button on.click={game.skip_ahead()}><Icon name={icons.fast_forward}/>"Skip"</button>
+      <button on.click={replay.skip_ahead()}><Icon name={icons.fast_forward}/>"Skip"</button>
     } else {
       <button disabled={game.dig.pinches.is_empty()} on.click={game.take_back_pinch()}>
         <Icon name={icons.undo_2}/>"Undo"

@@ -3,6 +3,7 @@ import icons { Icon }
 import widgets/dialog
 import ./game
 import ./portrait { Portrait }
+import ./ravens_world
 import ./rules/book { RiddleNumber, riddle_at, riddle_count }
 import ./story { count_of_nights, span_of }
 import ./trying { start_riddle }
@@ -23,7 +24,7 @@ pub view Riddles(on.close) {
   }
 
   fn watch(number: RiddleNumber) {
-    game.watch_the_raven(number)
+    ravens_world.watch(number)
     Window.scroll_into_view("stage")
     on.close()
   }

@@ -1,12 +1,14 @@
 // What the page shows and says while the player is watching the raven.
 import icons { Icon }
 import ./game
+import ./ravens_world
+import ./replay
 import ./rules/build { Part }
 import ./story { count_of_nights, listed, narration_of }
 
 // The focus goes where one press too many can't make a move in the player's dig.
 pub fn go_back() {
-  game.stop_watching()
+  ravens_world.stop_watching()
   Window.focus("hour")
 }
 
@@ -27,7 +29,7 @@ pub view StepOn() {
   <button
     class="primary"
     autofocus
-    on.click={if game.is_playing { game.skip_ahead() } else { game.show_ravens_night() }}
+    on.click={if game.is_playing { replay.skip_ahead() } else { ravens_world.show_night() }}
   >
     if game.is_playing {
       <Icon name={icons.fast_forward}/>"Skip"
