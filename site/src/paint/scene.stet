@@ -111,7 +111,10 @@ pub fn Scene.draw(
   gifts.draw_in_pasture(pen, granted, camera, @seconds)
   @draw_pasture(pen, camera, herd)
   @draw_marks(pen)
-  if not has_raven and @shot.beat == :evening and @shot.sleeper.day == 1 { draw_first_hints(pen) }
+
+  // The raven comes with the first creature to walk free, so until then the player needs hints.
+  is_world_new = not has_raven
+  if is_world_new and @shot.beat == :evening and @shot.sleeper.day == 1 { draw_first_hints(pen) }
   for effect in @effects { effect.draw(pen, @seconds) }
   @cow.draw_head(pen, @seconds, @tip_of_tongue())
   if @shot.beat is :dawn | :growing(_) {
