@@ -1,6 +1,9 @@
-// Prints the raven's riddles, one to a line. The page doesn't run this, and only reads its output:
+// Prints the raven's riddles, one to a line. This is how site/src/rules/riddles.jsonl was made, and
+// the page never runs it. Don't write over that file, since saved records go by a riddle's number.
+// To see that it still gives the same riddles:
 //
-//     stet build composer/compose.stet && tmp/compose > site/src/rules/riddles.jsonl
+//     stet build composer/compose.stet && tmp/compose > tmp/riddles.jsonl
+//     cmp tmp/riddles.jsonl site/src/rules/riddles.jsonl
 //
 // A riddle is made backward. The raven plays a dig to a plan, and then asks for what walked free.
 import json

@@ -6,9 +6,9 @@ import ./game
 import ./help { Help, Shortcut }
 import ./herd { Pasture }
 import ./panel { Panel, Popup }
-import ./raven { Riddles }
 import ./ravens_world
 import ./replay
+import ./riddle_list { Riddles }
 import ./sound { SoundSwitch }
 import ./stage { Stage }
 import ./watching { RavensFrame, go_back }

@@ -6,7 +6,7 @@ import ./paint/pen { Pen }
 import ./paint/scene { Scene }
 import ./rules/grid { Cell, cell_at, column_of, distance_squared, row_of }
 import ./rules/point { cell_under, xy }
-import ./story { listed }
+import ./story { join_with_and }
 import ./wishing
 
 // A drag leaves a pinch each time that it has gone this many cells.
@@ -48,7 +48,7 @@ pub view Stage() {
 fn describe(cell: Cell) -> Text {
   if not game.shot.ice.covers(cell) { return "No ice" }
   parts = game.footprint.parts_at(cell).map(part => "the {part.name}")
-  if parts.is_empty() { "Ice" } else { "Ice over {listed(parts)}" }
+  if parts.is_empty() { "Ice" } else { "Ice over {join_with_and(parts)}" }
 }
 
 fn press_key(event: KeyEvent) {

@@ -43,7 +43,7 @@ fn growth_between(from: Build, to: Build) -> Text {
     return "{grown.size} parts a little, since they share its warmth"
   }
 
-  listed(grown.map(part => "the {part.name} to {to.size_of(part)}%"))
+  join_with_and(grown.map(part => "the {part.name} to {to.size_of(part)}%"))
 }
 
 pub fn descent_of(kin: Kin) -> Text {
@@ -66,9 +66,9 @@ pub fn span_of(range: Range) -> Text { "{range.low}–{range.high()}%" }
 
 pub fn count_of_nights(nights: Int) -> Text { nights.with_noun("night", "nights") }
 
-pub fn listed(phrases: [Text]) -> Text {
+pub fn join_with_and(phrases: [Text]) -> Text {
   if phrases.size < 2 { return phrases.join("") }
   "{phrases[..phrases.size - 1].join(", ")} and {phrases[phrases.size - 1]}"
 }
 
-expect listed(["a"]) == "a" and listed(["a", "b", "c"]) == "a, b and c"
+expect join_with_and(["a"]) == "a" and join_with_and(["a", "b", "c"]) == "a, b and c"

@@ -4,7 +4,7 @@ import ./game
 import ./ravens_world
 import ./replay
 import ./rules/build { Part }
-import ./story { count_of_nights, listed, narration_of }
+import ./story { count_of_nights, join_with_and, narration_of }
 
 // The focus goes where one press too many can't make a move in the player's dig.
 pub fn go_back() {
@@ -56,5 +56,5 @@ pub fn ravens_narration() -> Text {
     places.push("in a line, to saw it off the glacier")
   }
 
-  "The raven lays {pinches.size.with_noun("pinch", "pinches")} {listed(places)}."
+  "The raven lays {pinches.size.with_noun("pinch", "pinches")} {join_with_and(places)}."
 }

@@ -49,7 +49,7 @@ pub fn Riddle.likeness(self) -> Build {
   })
 }
 
-// This is the ticket's rule, in its own figures.
+// What it is to solve a riddle. It has its own figures, so that a slip in the code's would show.
 pub spec fn Riddle.is_solved_by(self, dig: Dig, nights: Int) -> Bool {
   dig.is_free() and nights <= @answer.size + 2 and every range in @ranges {
     range.low <= dig.sleeper.build.size_of(range.part) <= range.low + 30
