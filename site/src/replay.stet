@@ -40,10 +40,12 @@ pub fn skip_ahead() {
   @playing = none
 }
 
+// This changes at most twice in a night, so a large herd isn't gone through again for every shot.
+live is_before_leaving = @playing is some(shot) and not shot.is_free()
+
 // The herd stays as it was at dusk until the creature is seen to leave the ice.
 pub fn herd_so_far(world: World) -> List<Creature> {
-  shot = @playing else return world.herd
-  if shot.is_free() { world.herd } else { @dusk.herd }
+  if @is_before_leaving { @dusk.herd } else { world.herd }
 }
 
 // The try and the records stay as they were at dusk until the win or the loss has been seen.
