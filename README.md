@@ -2,220 +2,239 @@
 
 At the beginning of the world, an enormous cow stands beside a glacier full of unborn animals. You
 salt the ice each evening, and she licks toward the taste. Whatever she uncovers starts to grow, so
-an early ear can become immense.
+an early ear can become immense. The game is to shape each sleeper by choosing what she uncovers and
+when, and then to set it free. Your creatures grant the world's wishes, and answer a raven's
+riddles.
 
-It's a web page written in Stet, and drawn on a 2D canvas. Stet's pages are experimental, and this
-one has been tried only in Chromium.
+## Starting it
 
-    stet run --watch      # serves it at http://127.0.0.1:8080
-    stet test --scripts   # the page's tests need Chromium, and test/zoom.py needs Python too
-    stet prove
+It's a web page written in Stet, and drawn on a 2D canvas. Run this in the project's folder, and
+open http://127.0.0.1:8080.
+
+    stet run --watch
+
+Your world is saved in the browser as you play, and its tabs share it. Sound is off until you turn
+it on, and `?` shows the help.
+
+## A first evening
+
+Open the page on a new world, as a private window will give you. Audla is asleep in the ice, and the
+panel says "Evening 1" and "16 pinches". Keep the mouse off the picture, since it would move your
+hand.
+
+1. Press Tab once, which takes you to the ice.
+2. Press the right arrow ten times, and the down arrow once. The white ring is now on Audla's ears.
+3. Press Space five times. The panel says "11 pinches".
+4. Press C to call the cow, and watch her lick through "Night 1".
+5. On "Morning 2", the panel says "Her breath grows the ears to 160%."
+6. Then it's "Evening 2", and you have "16 pinches" again. The ears read "160%" and "+60 next", and
+   every other part is still at "100%".
 
 ## How to play
 
-- **Tap or drag on the ice** to sprinkle up to 16 pinches, and **call the cow**. From the keyboard,
-  Tab to the ice, use the arrow keys and Space, and then press C. `?` shows the help.
-- Each morning, the uncovered parts share 60 points of growth from her breath. A part can gain 200
-  points in one life, and can reach 500%. As it grows, it melts its own way through the ice.
-- Free the creature by licking all of it clear, or by sawing its ice off the glacier. It joins the
-  pasture, and you can go on with its young, with any earlier creature's, or with a stranger.
-- Once a freeing night has ended or been skipped, a late click on Skip's place, or another Enter or
-  Space, does nothing. The buttons that thaw are to its left, and Tab goes to the first of them.
-- The world has eight wishes, from a hare to a dragon. Each one that you grant adds something to the
-  picture, such as the moon.
+**In the evening,** tap or drag on the ice to sprinkle up to 16 pinches of salt. **Undo**, or U,
+takes back a pinch. Then **Call the cow**, or press C, with salt or without.
 
-The world is saved in the browser. Sound is off until you turn it on.
+**At night,** she always licks the saltiest surface that her tongue can reach, which is seven cells
+from where it last was. With no salt in reach she heads for the nearest, and licks lightly wherever
+she lands on ice. With no salt anywhere, she rests. She has 48 licks a night. **Skip**, or S, goes
+to the end of the night.
 
-## The raven's riddles
+**In the morning,** the uncovered parts share 60 points of growth from her breath. A part is
+uncovered once at least half of it is clear, and it grows only on the days after that. It can gain
+200 points in one life, and can reach 500%. As it grows, it melts its own way through the ice.
 
-Once the herd has a creature, a raven perches on the glacier with 100 riddles. **Riddles** lists those
-that you've solved, and the first three that you haven't. Each has its own sleeper and block, and asks
-for two to four parts in ranges 30 points wide, within the raven's own number of nights plus two.
+**A creature walks free** exactly when none of its parts touches ice that's still joined to the
+glacier. So lick all of it clear, or salt a line from top to bottom and saw its ice off. A snowflake
+marks each part that's still held, and yellow rings mark the last cells that hold it.
 
-- Each call of the cow is one night, with the morning after it. The riddle is solved if the creature
-  walks free within the limit, with every named part in range, both ends included.
-- The record is the fewest nights of any solving. No more than the raven's earns a feather.
-- A try is lost when a named part grows past its range, when the last night ends with the creature
-  still held, or when it walks free with a part too small. If two of those come at once, the panel
-  gives the first of them in that order, and it keeps to that reason if the dig is carried on.
-- A freed creature joins the herd either way, under the herd's next name. Its young has no riddle.
-- While a try is open, the panel shows the riddle in place of the wish that you're aiming for. Its
-  ranges stay on the gauges until you turn to another sleeper.
-- **Watch the raven** plays its answer an evening at a time. C steps on, S skips a night and Escape
-  stops. Your own dig, the pasture and the wishes are out of sight until then, or until a reload.
-  On a small screen the picture shrinks, so that the raven's banner stays below the block.
+A freed creature joins the herd in the pasture. You can then thaw its young, any earlier creature's
+young, or a stranger. A young starts with its parent's proportions. If you'd be leaving a sleeper
+that has had salt or a night, the page asks first.
 
-## Taking back the night
+**The world has eight wishes,** from a hare to a dragon. Free a creature of the right shape to grant
+one, and it adds something to the picture, such as the moon.
+
+### Taking back the night
 
 **Take back the night**, or B, goes back to the evening on which the cow was last called, with that
-evening's pinches still laid. It doesn't ask first, and drops any pinches laid since. **Undo** takes
-back pinches only.
+evening's pinches still laid. It doesn't ask first, and it drops any pinches that you've laid since.
+A creature that the night freed goes back into the ice. Its young goes too, along with any wish that
+it alone had granted.
 
-- It's offered once the night has been shown or skipped, and only for the latest night. Using it ends
-  the offer, and so does turning to another sleeper, which includes **Try again**. With no offer, the
-  button is grayed out. Watching the raven only puts the offer out of sight.
-- The offer is saved with the world, so it outlasts a reload and is shared between tabs.
-- A creature that the night freed is back in the ice. It leaves the herd, with its young and any wish
-  that it alone had granted. If it was the only one, the raven goes too, and its list closes.
-- In a riddle, the night isn't counted, and the try stands as it did that evening. So it's open again
-  if that night lost or solved it, and still lost if an earlier night did.
-- A record stays even if the night that set it is taken back, since a record is never lost. So do its
-  feather and the riddle that it added to the list.
+Only the latest night is offered, once it has been shown or skipped. The offer is saved with the
+world. It ends when you use it or turn to another sleeper, as **Try again** does, and the button is
+then grayed out.
+
+### The raven's riddles
+
+While the herd has a creature, a raven perches on the glacier with 100 riddles. **Riddles** lists
+those that you've solved, and the first three that you haven't. Each has its own sleeper and block,
+and asks for two to four parts in ranges that are 30 points wide. Two of those have to be woken on
+different days.
+
+You solve a riddle if its creature walks free within the limit, with every named part in range, both
+ends included. The limit is the raven's own number of nights plus two, and each call of the cow is
+one night, with the morning after it. Your record is your fewest nights, and taking no more than the
+raven earns a feather.
+
+A try is lost when a named part grows past its range, when the last night ends with the creature
+still held, or when it walks free with a part too small. You can try again, or carry on with the
+dig. Win or lose, a freed creature joins the herd under the herd's next name.
+
+**Watch the raven** plays its answer an evening at a time, in a world of its own. C steps on, S
+skips a night and Escape stops. Your dig, the pasture, the wishes and the offer to take back a night
+are out of sight until you stop or reload.
 
 ## Limits
 
-- A browser that's killed can lose its last minute of saves.
-- A save that's edited by hand is loaded as it is, even if it has loose ice, or a free creature that
-  isn't in the herd. Play can't make either.
-- The records are saved with the world, so they go if it's erased or can't be read. A tab that's still
-  running the page from before the riddles drops them when it saves, so reload any such tab.
-- A double click on a button that closes a list, such as a riddle's **Start**, can lay a pinch on the
-  ice behind it. Undo takes that back.
-- Holding C calls the cow night after night, and only the last of them can be taken back.
+- Stet's pages are experimental, and this one has been tried only in Chromium.
+- The picture ignores the browser's setting for reduced motion.
+- After a night that frees the creature, the buttons that thaw are where Call the cow was. A late
+  click there thaws the next sleeper, and then that night can't be taken back.
+- A double click on a button that closes a list, such as a riddle's **Start**, can lay a pinch on
+  the ice behind it. Undo takes that back.
+- Holding C calls the cow night after night, and only the last of those can be taken back.
 - Spreading two fingers on the ice in the evening lays salt, and doesn't zoom.
 - The full list of riddles opens within a second on an ordinary computer. A slow phone may take two.
+- A browser that's killed can lose its last minute of saves.
+- A save is refused whole if it can't be read, or if it breaks a basic rule, as when a part has
+  grown without being uncovered. The page says so and starts a new world, whose first save moves the
+  old text to the storage key `world.unread`. The page can't bring that text back.
+- Otherwise a save that's edited by hand is loaded as it is, even with loose ice, or a free creature
+  that isn't in the herd. Play can't make either.
+- Your records go with the world if it's erased or refused. A tab that's still running the page from
+  before the riddles drops them when it saves, so reload any such tab.
 
-## The rules, and what's proved
+## Fine points, and what's proved
 
-The proofs cover the rules as far as the calls that the page makes on its `World`, and don't rule out
-a panic. These things are only tested, for every rule below:
+The proofs reach as far as the calls that the page makes on its `World`, and don't rule out a panic.
+They take the game's figures, such as the reach and the warmth, from the code, so those are only
+tested.
 
-- **The page itself:** the controls, a late press of Skip, that a pinch lands on the cell that's drawn
-  under the pointer, what the panel, the picture and the cards show, saving, and two tabs at once. The
-  pointer is tried at six zooms and scales. Saving also has the limits above.
-- **The figures:** a reach of seven cells, 48 licks a night, the salt in a pinch, 60 points of warmth
-  and a part's full size. The proofs take these from the code.
-- **Which cells a part has.** The block's face is a grid. A part has each cell whose middle is within
-  half a cell of where it's drawn, unless a part in front has that cell. A part that's wholly hidden
-  keeps all of its cells. For how much of a part is clear, the cells go on beyond the grid, into the
-  sky. For what holds it and what its growth melts, only the grid is looked at, so there a part that
-  shows only in the sky counts as wholly hidden.
-- **That a new block is all joined to the glacier,** and so holds its sleeper.
+### Licking
 
-**The cow always licks the saltiest surface her tongue can reach.** Her reach is seven cells from
-where her tongue last was. With no salt in reach she heads for the nearest, and licks lightly wherever
-she lands on ice. With no salt anywhere, she rests.
+It's proved that she chooses where to lick as told above, and takes the nearest of equally salty
+places. These are proved too:
 
-- Proved: every lick is in reach, and nothing in reach is saltier. Of equally salty places she takes
-  the nearest. With no salt in reach, she goes as near as she can to the nearest salt.
-- Proved: a lick thins any ice that it lands on, and never adds ice. It changes ice and salt only in
-  its hollow, in the few rows below where brine can run, and where it cuts ice off.
-- Proved: a night begins on the evening's ice, with each pinch laid once. Each lick starts where the
-  last one ended, from one night to the next too.
-- Proved: she stops as soon as the creature is free, and otherwise only when the salt is gone or the
-  night's licks are used up.
-- Only tested: that her reach is a circle, the shape of a hollow, the brine's path, and how much salt
-  a lick takes or moves.
+- A lick thins any ice that it lands on, and never adds ice. It changes ice and salt only in its
+  hollow, in the few rows below where brine can run, and where it cuts ice off.
+- A night begins on the evening's ice, with each pinch laid once. Each lick starts where the last
+  one ended, from one night to the next too.
+- She stops as soon as the creature is free, and otherwise only when the salt or the licks run out.
+- The replay's shots have every lick in order, with the sleeper as it was at dusk. They end with the
+  creature leaving just when it's free.
 
-**A body part grows only on days after it has been uncovered.** A part is uncovered once at least
-half of all its cells are clear of ice, and any that stick out beyond the grid are clear. A night
-whose licking frees the creature has no morning, so it uncovers and grows nothing. A dig that was saved
-with a part half clear but asleep opens so, and the part wakes at the next dawn.
+Only tests cover her reach being a circle, a hollow's shape, the brine's path, and how much salt a
+lick takes or moves.
 
-- Proved: a part that has grown was uncovered on an earlier day.
-- Proved: a part becomes uncovered just when it's half clear, either at dawn or after the morning's
-  growth. It then stays so, even if it's pushed under more ice. In a new block, every cell that
-  the sleeper has in the grid is under ice.
-- Proved: each morning, the parts that were uncovered by dawn get equal shares of the warmth, rounded
-  down. A part stops at its full size, but still takes its share. No other part grows, and nothing
-  shrinks.
-- Only tested: how many cells a part has beyond the grid, that a new sleeper has none there, and the
-  panel's exact figure.
+### Growing
 
-**A creature walks free exactly when none of its parts touches ice still joined to the glacier.** Ice
-is joined if a chain of icy cells, side by side, leads to the block's right edge. The ground doesn't
-count, and loose ice falls at once.
+The block's face is a grid. A part has each cell whose middle is within half a cell of where it's
+drawn, unless a part in front has that cell. A part that's wholly hidden keeps all of its cells.
+Cells beyond the grid, in the sky, count as clear. A part that shows only there is all clear, but
+counts as wholly hidden for what holds it and what its growth melts.
 
-- Proved: a creature counts as free if, and only if, none of its cells has joined ice. It joins the
-  herd on the night that it comes free, once, at the size that it has grown to. Nothing but a night,
-  or taking it back, changes the herd.
-- Proved: no lick and no morning leaves any loose ice.
-- Proved: the morning takes away just the ice that uncovered parts grow into, and any that this cuts
-  off. Growth doesn't melt a cell that's still a sleeping part's. The rest of the ice and salt stay as
-  the last lick left them.
-- Proved: while no ice is loose, a part is picked for a snowflake just when it touches joined ice, and
-  only joined ice is picked for yellow rings.
-- Only tested: that a creature never grows into the glacier or the ground, and which cells get rings.
-  Those are the last two dozen or so on the creature, or else the fewest that would free it, if that's
-  no more than six.
+It's proved that only a part that was uncovered on an earlier day has grown, and that a young has
+its parent's proportions. These are proved too:
 
-**A young one starts with its parent's proportions.** This is proved.
+- A part is uncovered just when it's half clear, at dawn or after the morning's growth. It stays so,
+  even under more ice. A night whose licking frees the creature has no morning, and uncovers
+  nothing.
+- The cells in the grid that wake a part are those that hold it, unless it shows only in the sky. A
+  new block covers them all.
+- The parts that are uncovered by dawn get equal shares, rounded down. One that's full grown still
+  takes its share, and nothing shrinks.
+- A morning takes away just the ice that those parts grow into, and any that this cuts off. It melts
+  no cell of a sleeping part, and leaves the rest of the ice and salt alone.
 
-**A dig isn't thrown away without a yes.**
+Only tests cover which cells a part has, whether it shows only in the sky, and the panel's exact
+percent. They also check that a new sleeper lies within the grid, and never grows into the glacier
+or the ground.
 
-- Proved: once a sleeper has had salt or a night, it's replaced only if it has walked free, or if that
-  dig was given up just as it now stands. Taking back a night keeps the sleeper, and doesn't ask.
-- Only tested: that the page asks first, and asks afresh if another tab has moved on meanwhile.
+### Walking free
 
-**Every riddle can be solved: the raven's pinches, laid by hand, solve it in the raven's nights.**
+Ice is joined if a chain of icy cells, side by side, leads to the block's right edge. The ground
+doesn't count. A creature is the sleeper of one dig, so two tries at a riddle give two, and names
+repeat after 143.
 
-- This is only tested, but for all 100, by laying each pinch and passing each night as the page does.
-  So is the rest of what a riddle promises: its own sleeper and block, how many parts it names, and
-  that two of them must be woken on different days.
+The rule for walking free is proved. So are these:
 
-**A record comes only from the player's own dig that solved that riddle, and is never lost or made
-worse.**
+- Loose ice falls at once, so no lick or morning leaves any. While there's none, just the parts that
+  touch joined ice are picked for snowflakes, and only joined ice for rings.
+- Only a night, or taking it back, changes the herd. If a block starts by holding its sleeper, that
+  one is in the herd once while it's free, at its grown size, and never while it's held. Nobody else
+  comes or goes.
+- A sleeper that has had salt or a night is replaced only if it's free, or if its dig was given up
+  just as it now stands.
 
-- Proved: a try begins on that riddle's own untouched block, and only once the herd has a creature. A
-  young or a stranger has no riddle.
-- Proved: a record changes only when an open try's creature walks free, within the limit and with
-  every named part in range. That riddle then keeps the better of its old record and the nights taken.
-  No move loses a record or makes it worse, though a lost save can (see Limits).
-- Proved: a try is lost in just the three ways given under "The raven's riddles", and the reason that's
-  kept is true. A try that's over stays as it ended, unless the night that ended it is taken back.
-- Only tested: which riddles are listed, the feather, the count of nights left, and that the page
-  shows no win or loss before the replay reaches it.
+Only tests check that a new block is all joined, and so holds its sleeper, and that each wish can be
+granted by play. They also check which cells get rings. Those are the last two dozen or so on the
+creature, or else the fewest that would free it, if that's no more than six.
 
-**Watching the raven changes nothing in the player's world.** The raven plays in a world of its own.
+### Taking back
 
-- Proved: starting to watch, stepping on and stopping save nothing.
-- Only tested: that the player's own taps and keys do nothing to their dig meanwhile, and that it
-  comes back as it was.
+It's proved that every night can be taken back until its offer ends, and that with no offer nothing
+changes. Taking back gives that evening's ice, tongue, sleeper, pinches, try and herd. Calling the
+cow again then gives the same licks, dig, try, herd and records.
 
-**Taking back a night, and calling the cow with the same pinches, gives the very same night and
-morning.**
+So a riddle's night that's taken back isn't counted. The try is open again if that night lost or
+solved it, and still lost if an earlier night did. Any record that it set stays, with its feather
+and the riddle that it added to the list. If the only creature goes back, the raven leaves and its
+list closes.
 
-- Proved: taking back a night gives that evening's ice, tongue, sleeper, pinches, try and herd,
-  whatever pinches were laid or undone since. The records stay as they are. Calling the cow again
-  then gives the same licks, and leaves the same dig, try, herd and records as the first call did.
-- Proved: after every night, that night can be taken back, until it has been or the player turns to
-  another sleeper. At any other time, as in a new world, taking back changes nothing.
-- Only tested: that the page waits for the night to be shown before it offers this.
+### Riddles
 
-**No creature is in the herd twice, or in the herd while it's still in the ice.** A creature is the
-sleeper of one dig, so two tries at a riddle give two creatures, and names repeat after 143.
+If two ways to lose come at once, the panel gives the first in the order above. While a try is open,
+the panel shows the riddle in place of your wish, and its ranges stay on the gauges until you turn
+to another sleeper. These are proved:
 
-- Proved, for a block that starts by holding its sleeper: however nights are passed and taken back,
-  the sleeper is in the herd once while it's free, and not at all while it's held. Nobody else comes
-  or goes.
-- Only tested: that the young, the wishes and the raven that are shown follow the herd.
+- A try begins on its riddle's own untouched block, and only once the herd has a creature. A young
+  or a stranger has no riddle.
+- A try is solved or lost just as told above, and the reason that's kept is true. It then stays as
+  it ended, unless that night is taken back.
+- A record changes only when an open try solves that riddle, and no move loses one or makes it
+  worse.
+- Starting to watch the raven, stepping on and stopping save nothing.
 
-**The replay shows the night as it happened.**
+It's only tested, though for all 100, that the raven's pinches solve each riddle in the raven's
+nights. So are a riddle's other promises, which ones are listed, the feather and the count of nights
+left.
 
-- Proved: its list of shots has every lick in order, with the sleeper as it was at dusk. It ends with
-  the creature leaving just when it's free.
+### The page
 
-A saved world is refused whole as it's loaded if it can't be read, or breaks a basic rule, such as a part
-that has grown without being uncovered. The page then says so and starts a new world, whose first save
-moves the old text to the storage key `world.unread`. The page can't bring that text back.
+All that the page itself does is only tested, including its controls, saving and two tabs at once.
 
-That each wish can be granted by play is only tested. A part's cells are tested on generated shapes,
-both grown and inherited, and five odd shapes are read back from the canvas cell by cell. Tests read
-some other pixels too, and the rest of the picture was checked by eye. The sounds are tested to run,
-but nobody has listened to them.
+- A pinch lands on the cell that's drawn under the pointer, which is tried at six zooms and scales.
+- If another tab moves on while the page is asking about a dig, the page asks afresh.
+- No win or loss shows before the replay reaches it, and the young, the wishes and the raven follow
+  the herd.
+- After a freeing night, a late click where Skip was does nothing, and nor does another Enter or
+  Space. Tab goes to the first button that thaws.
+- While you watch the raven, your taps and keys leave your dig alone. On a small screen, the picture
+  shrinks to keep the raven's banner below the block.
+
+Tests read some of the picture's pixels, and five odd shapes cell by cell. The rest was checked by
+eye. The sounds are tested to run, but nobody has listened to them.
 
 ## The code
 
-- `site/src/rules/` has the rules, with no vars or views. Start at `dig.stet`.
-  `overnight.stet` states what has to hold from one evening to the next.
-- `site/src/rules/riddles.jsonl` has the riddles and their answers, which `composer/compose.stet` found
-  by playing. Records go by a riddle's number, so don't compose them afresh. If a rule of the ice
-  changes, the tests will say which answers no longer work.
-- `site/src/game.stet` has the state. A night is settled and saved at once, and `shots.stet` cuts it
-  into a replay.
-- `site/src/paint/` draws the canvas, and the other files in `site/src/` are the views.
+    stet test --scripts   # the page's tests need Chromium, and test/zoom.py needs Python too
+    stet prove
+
+- `site/src/rules/` has the rules, with no vars or views. Start at `dig.stet`, and go on to
+  `world.stet`. `overnight.stet` states what has to hold from one evening to the next.
+- `site/src/rules/riddles.jsonl` has the riddles and their answers, which `composer/compose.stet`
+  found by playing. Records go by a riddle's number, so don't compose them afresh. If a rule of the
+  ice changes, the tests will say which answers no longer work.
+- `site/src/game.stet` has the saved world, and `ravens_world.stet` the one that's watched. A night
+  is settled and saved at once. Then `shots.stet` cuts it into shots, and `replay.stet` shows them.
+- `site/src/paint/` draws the canvas. The other files in `site/src/` are the views, from `app.stet`
+  down.
+- The tests share the `helpers.tests` in `site/src/` and in `site/src/rules/`.
 
 The page uses Stet's look, icons, dialogs, tooltips and shortcuts. It leaves out extra/data_table,
 since the nine gauges are a fixed list with nothing to sort, and the riddles are cards like the
-wishes; extra/undo, since taking back a pinch just drops the last of a saved list, and a night needs
-one saved evening and mustn't undo a record; and toasts, since news has its own place in the panel.
+wishes. It leaves out extra/undo, since taking back a pinch just drops the last of a saved list, and
+a night needs one saved evening and mustn't undo a record. It has no toasts, since news has its own
+place in the panel.

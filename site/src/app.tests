@@ -1,5 +1,7 @@
-import test_tabs { TestColor, css, wait }
-import ./helpers { coat, color_of, open_game, open_with_ice, pass_night, pink, salt, x_of, y_of }
+import test_tabs { TestColor, becomes_true, css, wait }
+import ./helpers {
+  coat, color_of, open_game, open_with_ice, pass_night, pink, salt, text_of, x_of, y_of,
+}
 import ./rules/grid { column_of, row_of }
 import ./rules/helpers as rule_helpers { at, on_the_ears }
 import ./rules/ice { Ice }
@@ -56,4 +58,29 @@ test "the last bridge to the glacier has a yellow ring" {
   wait(300ms)
   yellow = TestColor { r: 255, g: 228, b: 92, a: 255 }
   expect [3.0, 4.0, 5.0].any(out => tab.color_at(css("#stage"), x_of(45) + out, y_of(30)) == yellow)
+}
+
+test "README.md's first evening goes just as it says" {
+  set_time_limit(120s)
+  tab = open_game()
+  expect text_of(tab, "#hour, #salt-left, #sleeper h2") == "Evening 1 | 16 pinches | Audla"
+  tab.press("tab")
+  expect tab.is_focused(css("#stage"))
+  for _ in 0..10 { tab.press("right") }
+  tab.press("down")
+
+  // The ring is two and a half cells from the hand.
+  wait(300ms)
+  expect tab.color_at(css("#stage"), x_of(19) + 30.0, y_of(8)).r > 245
+  expect text_of(tab, "#under-hand") == "Ice over the ears"
+  for _ in 0..5 { tab.press("space") }
+  expect text_of(tab, "#salt-left") == "11 pinches"
+  tab.press("c")
+  expect text_of(tab, "#hour") == "Night 1"
+  expect becomes_true(8s, () => tab.is_visible("Her breath grows the ears to 160%."))
+  expect text_of(tab, "#hour") == "Morning 2"
+  wait(2s)
+  expect text_of(tab, "#hour, #salt-left, #part-ears :is(.size, small)")
+    == "Evening 2 | 16 pinches | 160% | +60 next"
+  expect tab.texts(css(".size"))[1..] == List.filled(8, "100%")
 }
