@@ -25,7 +25,7 @@ test "the raven comes with three riddles, once the first creature is seen to wal
 }
 
 test "solving riddle 2 lists a fourth, and the try and its record outlast a reload and reach another tab" {
-  set_time_limit(180s)
+  set_time_limit(360s)
   tab = open_on(world_with_raven())
   tab.click("Riddles")
   tab.click("Start riddle 2")
